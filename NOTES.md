@@ -1,0 +1,19 @@
+# Notes
+
+## Open questions
+- **Should a walk-in that fits no gap be called anyway in the end?** SPEC.md only says to fit
+  walk-ins into the gaps, so it isn't. If a lone counter is booked every 15 minutes, a 20-minute
+  errand waits until the bookings thin out, and its estimate says so.
+- **Does a due appointment stop a counter that can't serve it?** No. It goes ahead of every walk-in,
+  for any errand, at each counter that handles its errand. Other counters carry on.
+- **How late may someone be for an appointment?** SPEC.md doesn't say. They can check in from an
+  hour before until 15 minutes after. Later than that, they need a walk-in ticket.
+
+## Rules that must always hold
+1. Nobody who walked in after me for the same errand gets their first call before I get mine.
+2. Once I've checked in and my time has come, no counter that could serve me calls a walk-in.
+3. If I miss my call I get one more, and no more than one. Only I can give it up.
+4. I'm called to one counter, which handles my errand and has nobody else at it.
+5. A walk-in isn't called if they're expected to keep the counter from an appointment that needs it.
+6. The estimate that a manager sees is the one that I was given.
+7. A ticket that I've been handed is never lost, and nobody else gets its number.
