@@ -1,0 +1,25 @@
+// Managers say which errands the center offers.
+import json { Json }
+import server/http { Request, Response }
+import server/verbs { Verbs }
+import ./errand { Errand, Minutes }
+import ./names { Label, Slug }
+import ./roles { Manager }
+import ./state { database }
+
+pub fn add_routes(edit router: http.Router<Text>) { router.write("PUT /errands/:errand", offer) }
+
+data Offer is Json { name: Label, minutes: Minutes }
+data ErrandView is Json { errand: Text, name: Text, minutes: Int }
+
+fn view(slug: Str, errand: Errand) -> ErrandView {
+  ErrandView { errand: slug, name: errand.name, minutes: errand.minutes }
+}
+
+fn offer(manager: Manager, request: Request, errand: Slug, offer: Offer) -> Response {
+  database.write(request, manager.caller, (state, _) => {
+    offered = Errand { name: offer.name, minutes: offer.minutes }
+    state.errands.put(errand, offered)
+    http.json_of(200, view(errand, offered))
+  })
+}

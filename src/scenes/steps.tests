@@ -1,0 +1,20 @@
+// Helpers for the tests that run the real server, on a simulated network, disk and clock.
+import json
+import server/scenarios { Reply, TestClient, anonymous, as_user }
+import ../main
+
+pub fn with_server(scene: fn()) {
+  scenarios.run(main.main, settings: ["ADMIN_NAME=admin", "ADMIN_PASSWORD=admin password"], scene)
+}
+
+pub fn log_in(name: Str) -> TestClient {
+  login = json.object().put("name", name).put("password", "{name} password").finish()
+  as_user(name).with_login(anonymous().post("/login", login))
+}
+
+pub fn offer(manager: TestClient, errand: Str, minutes: Int) -> Reply {
+  manager.put(
+    "/errands/{errand}",
+    json.object().put("name", errand).put("minutes", minutes).finish(),
+  )
+}
