@@ -1,13 +1,16 @@
 // Managers say which errands the center offers.
 import json { Json }
-import server/http { Request, Response }
+import server/http { Anyone, Request, Response }
 import server/verbs { Verbs }
 import ./errand { Errand, Minutes }
 import ./names { Label, Slug }
 import ./roles { Manager }
 import ./state { database }
 
-pub fn add_routes(edit router: http.Router<Text>) { router.write("PUT /errands/:errand", offer) }
+pub fn add_routes(edit router: http.Router<Text>) {
+  router.read("GET /errands", list)
+  router.write("PUT /errands/:errand", offer)
+}
 
 data Offer is Json { name: Label, minutes: Minutes }
 data ErrandView is Json { errand: Text, name: Text, minutes: Int }
@@ -16,8 +19,16 @@ fn view(slug: Str, errand: Errand) -> ErrandView {
   ErrandView { errand: slug, name: errand.name, minutes: errand.minutes }
 }
 
+data Errands is Json { errands: List<ErrandView> }
+
+fn list(_: Anyone, request: Request) -> Errands {
+  database.read(request, state => {
+    Errands { errands: state.errands.all().to_list().map(((slug, errand)) => view(slug, errand)) }
+  })
+}
+
 fn offer(manager: Manager, request: Request, errand: Slug, offer: Offer) -> Response {
-  database.write(request, manager.caller, (state, _) => {
+  database.write(request, manager, (state, _) => {
     offered = Errand { name: offer.name, minutes: offer.minutes }
     state.errands.put(errand, offered)
     http.json_of(200, view(errand, offered))

@@ -1,5 +1,5 @@
 // Who may do what. Customers have no accounts, and every account may do what a kiosk does.
-import server/verbs
+import server/http
 
 // Each role includes those above it. Accounts are saved with the rank, so don't renumber them.
 pub table Role | rank: Int {
@@ -9,5 +9,5 @@ pub table Role | rank: Int {
   admin        | 3
 }
 
-// A handler that takes one of these first refuses every lower role.
-pub type Manager = verbs.HasRole<Text, 2>
+// A handler that takes this first refuses every lower role. main sets the library's `staff_role`.
+pub type Manager = http.Staff<Text>

@@ -18,3 +18,13 @@ pub fn offer(manager: TestClient, errand: Str, minutes: Int) -> Reply {
     json.object().put("name", errand).put("minutes", minutes).finish(),
   )
 }
+
+pub fn add_account(manager: TestClient, name: Str, role: Str) -> Reply {
+  account = json.object().put("name", name).put("password", "{name} password").put("role", role)
+  manager.post("/accounts", account.finish())
+}
+
+pub fn hire(manager: TestClient, name: Str, role: Str) -> TestClient {
+  expect add_account(manager, name, role).status() == 201
+  log_in(name)
+}
