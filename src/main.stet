@@ -11,10 +11,12 @@ import ./accounts
 import ./errand_routes
 import ./roles { Role }
 import ./state { database }
+import ./ticket_routes
 
 fn add_routes(edit router: http.Router<Text>) {
   accounts.add_routes(edit router)
   errand_routes.add_routes(edit router)
+  ticket_routes.add_routes(edit router)
   router.health("/healthz", () => true)
 }
 

@@ -9,5 +9,6 @@ pub table Role | rank: Int {
   admin        | 3
 }
 
-// A handler that takes this first refuses every lower role. main sets the library's `staff_role`.
-pub type Manager = http.Staff<Text>
+// A handler that takes one of these first refuses every lower role.
+pub type Kiosk = http.SignedIn<Text>
+pub type Manager = http.Staff<Text>  // main sets `staff_role`.

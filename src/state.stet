@@ -2,9 +2,31 @@
 import server/saved_state { Tx }
 import server/store
 import ./errand { Errand }
+import ./ticket { Ticket }
 
-pub type State { pub errands: store.Table<Text, Errand> = store.Table() }
+pub data TicketIndexes {
+  id: store.Index<Text>,
+  in_line: store.Index<Text>,  // by errand
+}
+
+pub TicketIndexes is store.Indexes<Int, Ticket> {
+  fn add_keys(edit self, _number: Int, ticket: Ticket) {
+    @id.add_unique(ticket.id)
+    if ticket.is_in_line() { @in_line.add(ticket.errand) }
+  }
+}
+
+pub type State {
+  pub errands: store.Table<Text, Errand> = store.Table(),
+  pub tickets: store.Table<Int, Ticket, store.InMemory, TicketIndexes> = store.Table(),
+  pub last_number: Int = 0,
+}
+
 pub State is store.Tables
+
+pub fn State.ticket(self, number: Int) -> Ticket {
+  @tickets.get(number) else panic("no ticket is ever removed")
+}
 
 pub const database = saved_state.Database<State>.new()
 
@@ -13,12 +35,19 @@ pub State is saved_state.Stored {
 
   fn rules(before: State, after: State, edit tx: Tx) {
     // A new table won't compile until it's listed here. Give it a rule, or write `name: _`.
-    State { errands } = after
+    State { errands, tickets, last_number } = after
 
     tx.guard_rule(
       "there are at most 100 errands",
       errands.size() <= max(100, before.errands.size()),
       message: "There are too many errands.",
     )
+
+    numbered_in_order = last_number >= before.last_number
+      and tickets.all_changes(before.tickets, (number, was, is_now) => {
+        is_now is not none and (was is not none or before.last_number < number <= last_number)
+      })
+
+    tx.guard_rule("tickets are numbered in order, and never removed", numbered_in_order)
   }
 }

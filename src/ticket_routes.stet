@@ -1,0 +1,45 @@
+// The kiosk issues tickets, and customers follow them.
+import error
+import json { Json }
+import server/http { Anyone, Request, Response }
+import server/rate
+import server/rules
+import server/verbs { Verbs }
+import ./names { Slug }
+import ./queue
+import ./roles { Kiosk }
+import ./state { database }
+import ./views { HeldTicket }
+
+pub fn add_routes(edit router: http.Router<Text>) {
+  router.write("POST /tickets", issue)
+  router.read("GET /tickets/:id", show)
+  router.write("DELETE /tickets/:id", leave)
+}
+
+data WalkIn is Json { errand: Slug }
+
+fn issue(kiosk: Kiosk, request: Request, walk_in: WalkIn) -> Response {
+  database.write(request, kiosk, (state, tx) => {
+    number = queue.walk_in(edit state, tx.new_id(), walk_in.errand, tx.now)
+    http.json_of(201, views.held_ticket(state, number))
+  })
+}
+
+fn show(_: Anyone, request: Request, id: Str) -> HeldTicket {
+  database.read(request, state => {
+    (number, _) = error.found(state.tickets.find(it => it.id, id))
+    views.held_ticket(state, number)
+  })
+}
+
+// Everyone on the center's wifi may share one address.
+type Leavers {}
+Leavers is http.Limit { rate = rate.Rate { name: "leavers", n: 600, per: 1m } }
+
+fn leave(_: Anyone<Leavers>, request: Request, id: Str) -> Response {
+  database.write(request, rules.no_caller(), (state, _) => {
+    queue.leave(edit state, id)
+    http.empty(204)
+  })
+}
