@@ -8,6 +8,7 @@ import server/http
 import server/members
 import server/saved_state
 import ./accounts
+import ./counter_routes
 import ./errand_routes
 import ./roles { Role }
 import ./state { database }
@@ -17,6 +18,7 @@ fn add_routes(edit router: http.Router<Text>) {
   accounts.add_routes(edit router)
   errand_routes.add_routes(edit router)
   ticket_routes.add_routes(edit router)
+  counter_routes.add_routes(edit router)
   router.health("/healthz", () => true)
 }
 

@@ -1,6 +1,6 @@
 // What customers and clerks do to the queue. Each of these is given the time, and uses no port.
 import error
-import ./state { State }
+import ./state { Counter, State }
 import ./ticket { Ticket }
 
 const max_in_line = 1000
@@ -32,3 +32,10 @@ pub fn leave(edit state: State, id: Str) {
 
   state.tickets.put(number, Ticket { ..ticket, status: :closed(:left) })
 }
+
+pub fn open_counter(edit state: State, name: Str, take counter: Counter) {
+  for errand in counter.errands { require_errand(state, errand) }
+  state.counters.put(name, counter)
+}
+
+pub fn close_counter(edit state: State, name: Str) { state.counters.remove(name) }

@@ -1,5 +1,7 @@
 // Who may do what. Customers have no accounts, and every account may do what a kiosk does.
 import server/http
+import server/saved_state { Tx }
+import server/verbs
 
 // Each role includes those above it. Accounts are saved with the rank, so don't renumber them.
 pub table Role | rank: Int {
@@ -11,4 +13,8 @@ pub table Role | rank: Int {
 
 // A handler that takes one of these first refuses every lower role.
 pub type Kiosk = http.SignedIn<Text>
+pub type Clerk = verbs.HasRole<Text, 1>
 pub type Manager = http.Staff<Text>  // main sets `staff_role`.
+
+// Whether this change is made by someone who may work the counter that `clerk` opened.
+pub fn may_work(tx: Tx, clerk: Str) -> Bool { tx.user_id == clerk or tx.role >= Role.manager.rank }

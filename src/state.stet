@@ -2,7 +2,11 @@
 import server/saved_state { Tx }
 import server/store
 import ./errand { Errand }
+import ./roles
 import ./ticket { Ticket }
+
+// An open counter. `clerk` is the id of the account that opened it.
+pub data Counter { clerk: Text, errands: List<Text> }
 
 pub data TicketIndexes {
   id: store.Index<Text>,
@@ -18,6 +22,7 @@ pub TicketIndexes is store.Indexes<Int, Ticket> {
 
 pub type State {
   pub errands: store.Table<Text, Errand> = store.Table(),
+  pub counters: store.Table<Text, Counter> = store.Table(),
   pub tickets: store.Table<Int, Ticket, store.InMemory, TicketIndexes> = store.Table(),
   pub last_number: Int = 0,
 }
@@ -28,6 +33,10 @@ pub fn State.ticket(self, number: Int) -> Ticket {
   @tickets.get(number) else panic("no ticket is ever removed")
 }
 
+pub fn State.counter(self, name: Str) -> Counter {
+  @counters.get(name) else panic("the caller found that the counter is open")
+}
+
 pub const database = saved_state.Database<State>.new()
 
 pub State is saved_state.Stored {
@@ -35,13 +44,23 @@ pub State is saved_state.Stored {
 
   fn rules(before: State, after: State, edit tx: Tx) {
     // A new table won't compile until it's listed here. Give it a rule, or write `name: _`.
-    State { errands, tickets, last_number } = after
+    State { errands, counters, tickets, last_number } = after
 
     tx.guard_rule(
       "there are at most 100 errands",
       errands.size() <= max(100, before.errands.size()),
       message: "There are too many errands.",
     )
+
+    tx.guard_rule(
+      "at most 50 counters are open",
+      counters.size() <= max(50, before.counters.size()),
+      message: "Too many counters are open.",
+    )
+
+    own_counter =
+      counters.all_old_rows(before.counters, counter => roles.may_work(tx, counter.clerk))
+    tx.guard_rule("only its clerk or a manager changes a counter", own_counter)
 
     numbered_in_order = last_number >= before.last_number
       and tickets.all_changes(before.tickets, (number, was, is_now) => {

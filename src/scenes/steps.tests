@@ -54,3 +54,7 @@ pub fn take_ticket(kiosk: TestClient, errand: Str) -> Reply {
 pub fn look_up(ticket: Reply) -> Reply { anonymous().get("/tickets/{ticket.text_at("id")}") }
 
 pub fn status_of(ticket: Reply) -> Text { look_up(ticket).text_at("status") }
+
+pub fn open(clerk: TestClient, counter: Str, errands: List<Text>) -> Reply {
+  clerk.put("/counters/{counter}", json.object().put("errands", errands).finish())
+}

@@ -1,0 +1,61 @@
+// Clerks open and close counters.
+import error
+import json { Json }
+import server/http { Request, Response }
+import server/saved_state { Tx }
+import server/verbs { Verbs }
+import ./names { Slug }
+import ./queue
+import ./roles { Clerk }
+import ./state { Counter, database, State }
+
+pub fn add_routes(edit router: http.Router<Text>) {
+  router.read("GET /counters", list)
+  router.write("PUT /counters/:counter", open)
+  router.write("DELETE /counters/:counter", close)
+}
+
+// Fails unless the counter is open, and the change is made by someone who may work it.
+fn require_own(state: State, tx: Tx, counter: Str) {
+  if not roles.may_work(tx, error.found(state.counters.get(counter)).clerk) {
+    fail error.forbidden("Another clerk has that counter.", code: "not_your_counter")
+  }
+}
+
+data CounterView { counter: Text, clerk: Text, errands: List<Text> }
+CounterView is Json { writes_null = true }
+
+fn view(state: State, name: Str) -> CounterView {
+  counter = state.counter(name)
+  CounterView { counter: name, clerk: counter.clerk, errands: counter.errands }
+}
+
+data Counters is Json { counters: List<CounterView> }
+
+fn list(_: Clerk, request: Request) -> Counters {
+  database.read(request, state => {
+    Counters { counters: state.counters.all().keys().map(name => view(state, name)) }
+  })
+}
+
+type Errands = List<Slug> where 1 <= it.size <= 100
+data Opening is Json { errands: Errands }
+
+// Opens a counter, or changes the errands of one that's open, which stays its clerk's.
+fn open(clerk: Clerk, request: Request, counter: Slug, opening: Opening) -> Response {
+  database.write(request, clerk.caller, (state, tx) => {
+    if state.counters.has(counter) { require_own(state, tx, counter) }
+    owner = state.counters.get(counter)?.clerk else tx.user_id
+    errands = Set.of(opening.errands.map<Text>(errand => errand)).keys()
+    queue.open_counter(edit state, counter, Counter { clerk: owner, errands })
+    http.json_of(200, view(state, counter))
+  })
+}
+
+fn close(clerk: Clerk, request: Request, counter: Slug) -> Response {
+  database.write(request, clerk.caller, (state, tx) => {
+    require_own(state, tx, counter)
+    queue.close_counter(edit state, counter)
+    http.empty(204)
+  })
+}
