@@ -1,4 +1,4 @@
-// Clerks open and close counters.
+// Clerks open counters, call customers and report on them.
 import error
 import json { Json }
 import server/http { Request, Response }
@@ -8,11 +8,14 @@ import ./names { Slug }
 import ./queue
 import ./roles { Clerk }
 import ./state { Counter, database, State }
+import ./views { TicketView }
 
 pub fn add_routes(edit router: http.Router<Text>) {
   router.read("GET /counters", list)
   router.write("PUT /counters/:counter", open)
   router.write("DELETE /counters/:counter", close)
+  router.write("POST /counters/:counter/call", call)
+  router.write("POST /counters/:counter/finish", finish)
 }
 
 // Fails unless the counter is open, and the change is made by someone who may work it.
@@ -22,12 +25,13 @@ fn require_own(state: State, tx: Tx, counter: Str) {
   }
 }
 
-data CounterView { counter: Text, clerk: Text, errands: List<Text> }
+data CounterView { counter: Text, clerk: Text, errands: List<Text>, ticket: TicketView? }
 CounterView is Json { writes_null = true }
 
 fn view(state: State, name: Str) -> CounterView {
   counter = state.counter(name)
-  CounterView { counter: name, clerk: counter.clerk, errands: counter.errands }
+  ticket = state.number_at(name).map(number => views.ticket(state, number))
+  CounterView { counter: name, clerk: counter.clerk, errands: counter.errands, ticket }
 }
 
 data Counters is Json { counters: List<CounterView> }
@@ -57,5 +61,26 @@ fn close(clerk: Clerk, request: Request, counter: Slug) -> Response {
     require_own(state, tx, counter)
     queue.close_counter(edit state, counter)
     http.empty(204)
+  })
+}
+
+data Answer { ticket: TicketView? }
+Answer is Json { writes_null = true }
+
+fn call(clerk: Clerk, request: Request, counter: Slug) -> Response {
+  database.write(request, clerk.caller, (state, tx) => {
+    require_own(state, tx, counter)
+    called = queue.call_next(edit state, counter, tx.now)
+    http.json_of(200, Answer { ticket: called.map(number => views.ticket(state, number)) })
+  })
+}
+
+data Report is Json { ticket: Int }
+
+fn finish(clerk: Clerk, request: Request, counter: Slug, report: Report) -> Response {
+  database.write(request, clerk.caller, (state, tx) => {
+    require_own(state, tx, counter)
+    queue.finish(edit state, counter, report.ticket)
+    http.json_of(200, views.ticket(state, report.ticket))
   })
 }

@@ -1,7 +1,9 @@
 // What customers and clerks do to the queue. Each of these is given the time, and uses no port.
 import error
+import ./dispatch
+import ./floor { Floor }
 import ./state { Counter, State }
-import ./ticket { Ticket }
+import ./ticket { Call, Ticket }
 
 const max_in_line = 1000
 
@@ -38,4 +40,39 @@ pub fn open_counter(edit state: State, name: Str, take counter: Counter) {
   state.counters.put(name, counter)
 }
 
-pub fn close_counter(edit state: State, name: Str) { state.counters.remove(name) }
+fn require_free(state: State, counter: Str) {
+  if state.number_at(counter) is not none {
+    fail error.conflict("That counter still has a customer.", code: "counter_busy")
+  }
+}
+
+pub fn close_counter(edit state: State, name: Str) {
+  require_free(state, name)
+  state.counters.remove(name)
+}
+
+// Calls the next customer to an open counter, and returns their number.
+pub fn call_next(edit state: State, counter: Str, now: Moment) -> Int? {
+  require_free(state, counter)
+  floor = Floor.of(state)
+  desk = floor.desks.first_where(each => each.name == counter) else panic("the counter is open")
+  number = floor.line[try dispatch.choose(floor.line, desk)].number
+  var ticket = state.ticket(number)
+  ticket.call(Call { counter, at: now })
+  state.tickets.put(number, ticket)
+  number
+}
+
+// A clerk's report names the ticket, so that one which is sent twice can't end the next customer's.
+fn ticket_at(state: State, counter: Str, number: Int) -> Ticket {
+  if state.number_at(counter) != number {
+    fail error.conflict("That ticket isn't at this counter.", code: "not_at_counter")
+  }
+
+  state.ticket(number)
+}
+
+pub fn finish(edit state: State, counter: Str, number: Int) {
+  ticket = ticket_at(state, counter, number)
+  state.tickets.put(number, Ticket { ..ticket, status: :closed(:served) })
+}

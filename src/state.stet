@@ -11,12 +11,14 @@ pub data Counter { clerk: Text, errands: List<Text> }
 pub data TicketIndexes {
   id: store.Index<Text>,
   in_line: store.Index<Text>,  // by errand
+  at_counter: store.Index<Text>,
 }
 
 pub TicketIndexes is store.Indexes<Int, Ticket> {
   fn add_keys(edit self, _number: Int, ticket: Ticket) {
     @id.add_unique(ticket.id)
     if ticket.is_in_line() { @in_line.add(ticket.errand) }
+    if ticket.current_call() is some(call) { @at_counter.add_unique(call.counter) }
   }
 }
 
@@ -35,6 +37,11 @@ pub fn State.ticket(self, number: Int) -> Ticket {
 
 pub fn State.counter(self, name: Str) -> Counter {
   @counters.get(name) else panic("the caller found that the counter is open")
+}
+
+// The number of the ticket that a counter has called, and hasn't yet reported on.
+pub fn State.number_at(self, counter: Str) -> Int? {
+  @tickets.find(it => it.at_counter, counter)?.0
 }
 
 pub const database = saved_state.Database<State>.new()

@@ -1,26 +1,35 @@
 // How tickets look in replies.
+import format { Flat }
 import json { Json }
 import ./state { State }
 import ./ticket { Status }
 
+pub data TicketView { number: Int, errand: Text, status: Text, counter: Text?, issued_at: Moment }
+pub TicketView is Json { writes_null = true }
+
 // A ticket as its holder sees it. No other reply has its id.
-pub data HeldTicket { id: Text, number: Int, errand: Text, status: Text, issued_at: Moment }
+pub data HeldTicket { id: Text, ticket: Flat<TicketView> }
 pub HeldTicket is Json { writes_null = true }
 
 fn status_name(status: Status) -> Str {
   match status {
     :waiting => "waiting"
+    :first_call(_) => "called"
     :closed(outcome) => outcome.name
   }
 }
 
-pub fn held_ticket(state: State, number: Int) -> HeldTicket {
-  ticket = state.ticket(number)
-  HeldTicket {
-    id: ticket.id,
+pub fn ticket(state: State, number: Int) -> TicketView {
+  stored = state.ticket(number)
+  TicketView {
     number,
-    errand: ticket.errand,
-    status: status_name(ticket.status),
-    issued_at: ticket.issued_at,
+    errand: stored.errand,
+    status: status_name(stored.status),
+    counter: stored.current_call()?.counter,
+    issued_at: stored.issued_at,
   }
+}
+
+pub fn held_ticket(state: State, number: Int) -> HeldTicket {
+  HeldTicket { id: state.ticket(number).id, ticket: Flat { value: ticket(state, number) } }
 }

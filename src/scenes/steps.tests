@@ -1,6 +1,6 @@
 // Helpers for the tests that run the real server, on a simulated network, disk and clock.
 import json
-import server/scenarios { Reply, TestClient, anonymous, as_user }
+import server/scenarios { Reply, TestClient, anonymous, as_user, move_clock }
 import ../main
 
 pub fn with_server(scene: fn()) {
@@ -57,4 +57,23 @@ pub fn status_of(ticket: Reply) -> Text { look_up(ticket).text_at("status") }
 
 pub fn open(clerk: TestClient, counter: Str, errands: List<Text>) -> Reply {
   clerk.put("/counters/{counter}", json.object().put("errands", errands).finish())
+}
+
+pub fn call(clerk: TestClient, counter: Str) -> Reply { clerk.post("/counters/{counter}/call", "") }
+
+// Calls the next customer, and returns their number.
+pub fn called(clerk: TestClient, counter: Str) -> Int {
+  call(clerk, counter).int_at("ticket.number")
+}
+
+pub fn finish(clerk: TestClient, counter: Str, number: Int) -> Reply {
+  clerk.post("/counters/{counter}/finish", json.object().put("ticket", number).finish())
+}
+
+// Calls the next customer, serves them for that long, and returns their number.
+pub fn serve(clerk: TestClient, counter: Str, time: Duration = 0s) -> Int {
+  number = called(clerk, counter)
+  move_clock(time)
+  expect finish(clerk, counter, number).status() == 200
+  number
 }

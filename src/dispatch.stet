@@ -1,0 +1,14 @@
+// Whom a free counter calls next.
+import ./floor { Customer, Desk }
+
+// Returns the position in `line` of the customer to call, or none if there's nobody for this desk.
+pub fn choose(line: [Customer], desk: Desk) -> Size? {
+  var best: Size? = none
+  for at, customer in line {
+    if not desk.handles[customer.errand] { continue }
+    if best is some(leader) and line[leader].number <= customer.number { continue }
+    best = at
+  }
+
+  best
+}
