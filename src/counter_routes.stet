@@ -16,6 +16,7 @@ pub fn add_routes(edit router: http.Router<Text>) {
   router.write("DELETE /counters/:counter", close)
   router.write("POST /counters/:counter/call", call)
   router.write("POST /counters/:counter/finish", finish)
+  router.write("POST /counters/:counter/miss", miss)
 }
 
 // Fails unless the counter is open, and the change is made by someone who may work it.
@@ -81,6 +82,14 @@ fn finish(clerk: Clerk, request: Request, counter: Slug, report: Report) -> Resp
   database.write(request, clerk.caller, (state, tx) => {
     require_own(state, tx, counter)
     queue.finish(edit state, counter, report.ticket)
+    http.json_of(200, views.ticket(state, report.ticket))
+  })
+}
+
+fn miss(clerk: Clerk, request: Request, counter: Slug, report: Report) -> Response {
+  database.write(request, clerk.caller, (state, tx) => {
+    require_own(state, tx, counter)
+    queue.miss(edit state, counter, report.ticket, tx.now)
     http.json_of(200, views.ticket(state, report.ticket))
   })
 }

@@ -56,7 +56,7 @@ pub fn call_next(edit state: State, counter: Str, now: Moment) -> Int? {
   require_free(state, counter)
   floor = Floor.of(state)
   desk = floor.desks.first_where(each => each.name == counter) else panic("the counter is open")
-  number = floor.line[try dispatch.choose(floor.line, desk)].number
+  number = floor.line[try dispatch.choose(floor.line, desk, now)].number
   var ticket = state.ticket(number)
   ticket.call(Call { counter, at: now })
   state.tickets.put(number, ticket)
@@ -75,4 +75,10 @@ fn ticket_at(state: State, counter: Str, number: Int) -> Ticket {
 pub fn finish(edit state: State, counter: Str, number: Int) {
   ticket = ticket_at(state, counter, number)
   state.tickets.put(number, Ticket { ..ticket, status: :closed(:served) })
+}
+
+pub fn miss(edit state: State, counter: Str, number: Int, now: Moment) {
+  var ticket = ticket_at(state, counter, number)
+  ticket.miss(now)
+  state.tickets.put(number, ticket)
 }

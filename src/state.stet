@@ -15,10 +15,10 @@ pub data TicketIndexes {
 }
 
 pub TicketIndexes is store.Indexes<Int, Ticket> {
-  fn add_keys(edit self, _number: Int, ticket: Ticket) {
-    @id.add_unique(ticket.id)
-    if ticket.is_in_line() { @in_line.add(ticket.errand) }
-    if ticket.current_call() is some(call) { @at_counter.add_unique(call.counter) }
+  fn add_keys(edit self, _number: Int, row: Ticket) {
+    @id.add_unique(row.id)
+    if row.is_in_line() { @in_line.add(row.errand) }
+    if row.current_call() is some(call) { @at_counter.add_unique(call.counter) }
   }
 }
 
@@ -75,5 +75,13 @@ pub State is saved_state.Stored {
       })
 
     tx.guard_rule("tickets are numbered in order, and never removed", numbered_in_order)
+
+    in_steps = tickets.all_changes(before.tickets, (_, was, is_now) => match (was, is_now) {
+      (some(earlier), some(later)) => ticket.is_step(earlier.status, later.status)
+      (none, some(issued)) => issued.status is :waiting
+      (_, none) => true
+    })
+
+    tx.guard_rule("someone who misses a call gets exactly one more", in_steps)
   }
 }

@@ -1,24 +1,45 @@
 // One customer's ticket, and the steps that it may take.
 
 pub data Call { counter: Text, at: Moment }
-pub type Outcome = served | left
-pub type Status = waiting | first_call(Call) | closed(Outcome)
+pub type Outcome = served | no_show | left
+
+pub type Status =
+  | waiting
+  | first_call(Call)
+  | missed_once(at: Moment)
+  | second_call(Call)
+  | closed(Outcome)
 
 // Staff and the board know a ticket by its number, which is its key. `id` is the holder's secret.
 pub data Ticket { id: Text, errand: Text, issued_at: Moment, status: Status = :waiting }
 
-pub fn Ticket.is_in_line(self) -> Bool { @status is :waiting }
+// Every step that a saved ticket may take. state.stet holds each change to this.
+pub table is_step(from: Status, to: Status) -> Bool {
+  :waiting        | :first_call(_) or :closed(:left)      => true
+  :first_call(_)  | :missed_once(_) or :closed(:served)   => true
+  :missed_once(_) | :second_call(_) or :closed(:left)     => true
+  :second_call(_) | :closed(:served) or :closed(:no_show) => true
+  _               | _                                     => false
+}
+
+pub fn Ticket.is_in_line(self) -> Bool { @status is :waiting | :missed_once(_) }
 
 // The call that the holder is answering, or has answered and is being served.
 pub fn Ticket.current_call(self) -> Call? {
   match @status {
-    :first_call(call) => call
-    :waiting | :closed(_) => none
+    :first_call(call) | :second_call(call) => call
+    :waiting | :missed_once(_) | :closed(_) => none
   }
 }
 
 pub fn Ticket.call(edit self, take call: Call) {
   require @is_in_line()
 
-  @status = :first_call(call)
+  @status = if @status is :waiting { :first_call(call) } else { :second_call(call) }
+}
+
+pub fn Ticket.miss(edit self, now: Moment) {
+  require @current_call() is not none
+
+  @status = if @status is :first_call(_) { :missed_once(now) } else { :closed(:no_show) }
 }

@@ -15,6 +15,8 @@ fn status_name(status: Status) -> Str {
   match status {
     :waiting => "waiting"
     :first_call(_) => "called"
+    :missed_once(_) => "missed_once"
+    :second_call(_) => "called_again"
     :closed(outcome) => outcome.name
   }
 }

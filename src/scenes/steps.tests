@@ -77,3 +77,7 @@ pub fn serve(clerk: TestClient, counter: Str, time: Duration = 0s) -> Int {
   expect finish(clerk, counter, number).status() == 200
   number
 }
+
+pub fn miss(clerk: TestClient, counter: Str, number: Int) -> Reply {
+  clerk.post("/counters/{counter}/miss", json.object().put("ticket", number).finish())
+}

@@ -1,0 +1,52 @@
+// These tests break the rules in `State.rules` on purpose. The routes never do, so nothing else
+// would notice if a rule were weakened or removed.
+import ./ticket { Call, Status }
+
+const start = Moment.from_seconds(1_800_000_000)
+const at_1 = Call { counter: "1", at: start }
+
+// Ann has counter 1 open for stamps, and these tickets are numbered from 1.
+fn center(tickets: [Ticket]) -> State {
+  var state = State { last_number: tickets.size }
+  state.counters.put("1", Counter { clerk: "ann", errands: ["stamp"] })
+  for i, each in tickets { state.tickets.put(i + 1, each) }
+  state
+}
+
+fn walk_in(id: Str, errand: Str = "stamp", status: Status = :waiting) -> Ticket {
+  Ticket { id, errand, issued_at: start, status }
+}
+
+fn is_allowed(before: State, user_id: Str, make_edit: fn(edit State)) -> Bool {
+  var after = copy before, tx = saved_state.fake_tx(user_id, start)
+  make_edit(edit after)
+  saved_state.run_rules(before, after, edit tx)
+  tx.broken_rule is none
+}
+
+fn may_set(before: State, number: Int, status: Status) -> Bool {
+  is_allowed(before, "ann", state => {
+    expect state.tickets.update(number, each => { each.status = status })
+  })
+}
+
+test "only its clerk changes a counter" {
+  expect is_allowed(center([]), "ann", state => state.counters.remove("1"))
+  expect not is_allowed(center([]), "bo", state => state.counters.remove("1"))
+}
+
+test "tickets are numbered in order, and never removed" {
+  before = center([walk_in("a")])
+  expect not is_allowed(before, "ann", state => state.tickets.remove(1))
+  expect not is_allowed(before, "ann", state => state.tickets.put(0, walk_in("b")))
+  expect not is_allowed(before, "ann", state => { state.last_number = 0 })
+}
+
+test "a ticket isn't closed after one miss, or called a third time" {
+  called = center([walk_in("a", status: :first_call(at_1))])
+  expect may_set(called, 1, :missed_once(start))
+  expect not may_set(called, 1, :closed(:no_show))
+  expect not may_set(center([walk_in("a", status: :missed_once(start))]), 1, :closed(:no_show))
+  expect not may_set(center([walk_in("a", status: :second_call(at_1))]), 1, :missed_once(start))
+  expect not may_set(center([walk_in("a", status: :closed(:no_show))]), 1, :waiting)
+}
