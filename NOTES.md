@@ -21,3 +21,5 @@
 ## Other rules
 - A walk-in who misses a call has two minutes to come back. They're then ahead of later tickets, at
   any counter that handles their errand.
+- A booking isn't refused because others are at the same time, since nobody knows yet which counters
+  will be open. Those who are due together are called in the order that they checked in.

@@ -8,6 +8,7 @@ import server/http
 import server/members
 import server/saved_state
 import ./accounts
+import ./appointment_routes
 import ./counter_routes
 import ./errand_routes
 import ./roles { Role }
@@ -19,6 +20,7 @@ fn add_routes(edit router: http.Router<Text>) {
   errand_routes.add_routes(edit router)
   ticket_routes.add_routes(edit router)
   counter_routes.add_routes(edit router)
+  appointment_routes.add_routes(edit router)
   router.health("/healthz", () => true)
 }
 

@@ -1,11 +1,13 @@
 // What customers and clerks do to the queue. Each of these is given the time, and uses no port.
 import error
+import ./appointment { Appointment }
 import ./dispatch
 import ./floor { Floor }
 import ./state { Counter, State }
 import ./ticket { Call, Ticket }
 
 const max_in_line = 1000
+const max_bookings_a_day = 1000
 
 pub fn require_errand(state: State, errand: Str) {
   if not state.errands.has(errand) {
@@ -23,6 +25,33 @@ pub fn walk_in(edit state: State, id: Str, errand: Str, now: Moment) -> Int {
   state.last_number += 1
   state.tickets.insert(state.last_number, Ticket { id, errand, issued_at: now })
   state.last_number
+}
+
+pub fn book(edit state: State, id: Str, take booked: Appointment, now: Moment) {
+  require_errand(state, booked.errand)
+  if booked.at < now {
+    fail error.new(422, "That time has passed.", code: "in_the_past")
+  }
+
+  midnight = booked.at.round_down(24h)
+  that_day = state.appointments.all_by(it => it.at).from(midnight).before(midnight + 24h).count()
+  if that_day >= max_bookings_a_day { fail error.conflict("That day is full.", code: "day_full") }
+
+  state.appointments.insert(id, booked)
+}
+
+fn not_checked_in(state: State, id: Str) -> Appointment {
+  booked = error.found(state.appointments.get(id))
+  if booked.ticket is some(number) {
+    fail error.conflict("That appointment already has ticket {number}.", code: "checked_in")
+  }
+
+  booked
+}
+
+pub fn cancel(edit state: State, id: Str) {
+  _ = not_checked_in(state, id)
+  state.appointments.remove(id)
 }
 
 // The holder of the ticket with this id gives up their place.

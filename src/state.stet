@@ -1,6 +1,7 @@
 // The stored data, and the rules that every change to it has to pass.
 import server/saved_state { Tx }
 import server/store
+import ./appointment { Appointment }
 import ./errand { Errand }
 import ./roles
 import ./ticket { Ticket }
@@ -22,9 +23,17 @@ pub TicketIndexes is store.Indexes<Int, Ticket> {
   }
 }
 
+pub data AppointmentIndexes { at: store.Index<Moment> }
+
+pub AppointmentIndexes is store.Indexes<Text, Appointment> {
+  fn add_keys(edit self, _id: Text, row: Appointment) { @at.add(row.at) }
+}
+
 pub type State {
   pub errands: store.Table<Text, Errand> = store.Table(),
   pub counters: store.Table<Text, Counter> = store.Table(),
+  pub appointments: store.Table<Text, Appointment, store.InMemory, AppointmentIndexes> =
+    store.Table(),
   pub tickets: store.Table<Int, Ticket, store.InMemory, TicketIndexes> = store.Table(),
   pub last_number: Int = 0,
 }
@@ -51,7 +60,7 @@ pub State is saved_state.Stored {
 
   fn rules(before: State, after: State, edit tx: Tx) {
     // A new table won't compile until it's listed here. Give it a rule, or write `name: _`.
-    State { errands, counters, tickets, last_number } = after
+    State { errands, counters, appointments: _, tickets, last_number } = after
 
     tx.guard_rule(
       "there are at most 100 errands",

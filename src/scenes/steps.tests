@@ -1,6 +1,6 @@
 // Helpers for the tests that run the real server, on a simulated network, disk and clock.
 import json
-import server/scenarios { Reply, TestClient, anonymous, as_user, move_clock }
+import server/scenarios { Reply, TestClient, anonymous, as_user, checkpoint, move_clock }
 import ../main
 
 pub fn with_server(scene: fn()) {
@@ -80,4 +80,12 @@ pub fn serve(clerk: TestClient, counter: Str, time: Duration = 0s) -> Int {
 
 pub fn miss(clerk: TestClient, counter: Str, number: Int) -> Reply {
   clerk.post("/counters/{counter}/miss", json.object().put("ticket", number).finish())
+}
+
+pub fn from_now(delay: Duration) -> Moment { Moment.from_ms(checkpoint().at) + delay }
+
+// Books an appointment for that long from now.
+pub fn book(clerk: TestClient, errand: Str, delay: Duration) -> Reply {
+  booking = json.object().put("errand", errand).put("at", "{from_now(delay)}").put("name", "Lee")
+  clerk.post("/appointments", booking.finish())
 }

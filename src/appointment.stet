@@ -1,0 +1,5 @@
+// A booking, which becomes a ticket when its holder checks in.
+import ./names { Label }
+
+// `ticket` is the number that its holder got by checking in.
+pub data Appointment { errand: Text, at: Moment, name: Label, ticket: Int? = none }
