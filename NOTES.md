@@ -23,3 +23,5 @@
   any counter that handles their errand.
 - A booking isn't refused because others are at the same time, since nobody knows yet which counters
   will be open. Those who are due together are called in the order that they checked in.
+- Someone who checks in early is called early by a counter that has no walk-in to take. If they miss
+  that call, the second waits for their time. A due appointment's second call comes at once.

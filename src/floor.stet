@@ -8,11 +8,8 @@ const time_to_return = 2m
 // An errand's position among the center's errands. Forecasts compare a great many of these.
 pub type ErrandIndex = Int where 0 <= it < 100
 
-// `returning` is a walk-in who missed a call, and can have their second from that time on.
-pub type Kind = walk_in | returning(Moment)
-
-// Someone who's in line to be called.
-pub data Customer { number: Int, errand: ErrandIndex, kind: Kind }
+// Someone who's in line to be called. If they've missed a call, the second waits for `not_before`.
+pub data Customer { number: Int, errand: ErrandIndex, appointment: Moment?, not_before: Moment? }
 
 // An open counter.
 pub data Desk { name: Text, handles: [Bool; 100] }
@@ -24,7 +21,12 @@ pub fn Floor.of(state: State) -> Floor {
   for index, slug in state.errands.all().keys() { errands[slug] = index }
 
   line = state.tickets.all_by(it => it.in_line).to_list().map(((number, ticket)) => {
-    Customer { number, errand: index_of(errands, ticket.errand), kind: kind_of(ticket) }
+    Customer {
+      number,
+      errand: index_of(errands, ticket.errand),
+      appointment: ticket.appointment,
+      not_before: second_call_from(ticket),
+    }
   })
 
   desks = state.counters.all().to_list().map(((name, counter)) => {
@@ -40,6 +42,9 @@ fn index_of(errands: Map<Text, ErrandIndex>, slug: Str) -> ErrandIndex {
   errands.get(slug) else panic("an errand that's in use is never removed")
 }
 
-fn kind_of(ticket: Ticket) -> Kind {
-  if ticket.status is :missed_once(at) { :returning(at + time_to_return) } else { :walk_in }
+// Someone who missed an early call has until their appointment. If that's due, they're called again
+// at once, since no walk-in may go ahead of them.
+fn second_call_from(ticket: Ticket) -> Moment? {
+  :missed_once(missed_at) = ticket.status else return none
+  ticket.appointment else (missed_at + time_to_return)
 }

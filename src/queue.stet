@@ -6,7 +6,9 @@ import ./floor { Floor }
 import ./state { Counter, State }
 import ./ticket { Call, Ticket }
 
-const max_in_line = 1000
+// Walk-ins can fill only half of the line, so they can't lock out an appointment.
+const max_in_line = 2000
+const max_in_line_for_walk_ins = 1000
 const max_bookings_a_day = 1000
 
 pub fn require_errand(state: State, errand: Str) {
@@ -15,16 +17,21 @@ pub fn require_errand(state: State, errand: Str) {
   }
 }
 
-// Issues a walk-in's ticket, and returns its number.
-pub fn walk_in(edit state: State, id: Str, errand: Str, now: Moment) -> Int {
-  require_errand(state, errand)
-  if state.tickets.all_by(it => it.in_line).count() >= max_in_line {
+// Puts a new ticket in line, and returns its number.
+fn issue(edit state: State, take ticket: Ticket) -> Int {
+  require_errand(state, ticket.errand)
+  limit = if ticket.appointment is none { max_in_line_for_walk_ins } else { max_in_line }
+  if state.tickets.all_by(it => it.in_line).count() >= limit {
     fail error.conflict("The queue is full.", code: "queue_full")
   }
 
   state.last_number += 1
-  state.tickets.insert(state.last_number, Ticket { id, errand, issued_at: now })
+  state.tickets.insert(state.last_number, ticket)
   state.last_number
+}
+
+pub fn walk_in(edit state: State, id: Str, errand: Str, now: Moment) -> Int {
+  issue(edit state, Ticket { id, errand, issued_at: now })
 }
 
 pub fn book(edit state: State, id: Str, take booked: Appointment, now: Moment) {
@@ -52,6 +59,22 @@ fn not_checked_in(state: State, id: Str) -> Appointment {
 pub fn cancel(edit state: State, id: Str) {
   _ = not_checked_in(state, id)
   state.appointments.remove(id)
+}
+
+pub fn check_in(edit state: State, appointment_id: Str, ticket_id: Str, now: Moment) -> Int {
+  booked = not_checked_in(state, appointment_id)
+  if now < booked.check_in_opens() {
+    fail error.conflict("Check-in opens an hour before the appointment.", code: "too_early")
+  }
+
+  if now > booked.check_in_closes() {
+    fail error.conflict("That appointment has passed. Take a walk-in ticket.", code: "too_late")
+  }
+
+  ticket = Ticket { id: ticket_id, errand: booked.errand, appointment: booked.at, issued_at: now }
+  number = issue(edit state, ticket)
+  state.appointments.put(appointment_id, Appointment { ..booked, ticket: number })
+  number
 }
 
 // The holder of the ticket with this id gives up their place.

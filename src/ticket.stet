@@ -11,7 +11,14 @@ pub type Status =
   | closed(Outcome)
 
 // Staff and the board know a ticket by its number, which is its key. `id` is the holder's secret.
-pub data Ticket { id: Text, errand: Text, issued_at: Moment, status: Status = :waiting }
+// `appointment` is the time that was booked, and none for a walk-in.
+pub data Ticket {
+  id: Text,
+  errand: Text,
+  appointment: Moment? = none,
+  issued_at: Moment,
+  status: Status = :waiting,
+}
 
 // Every step that a saved ticket may take. state.stet holds each change to this.
 pub table is_step(from: Status, to: Status) -> Bool {

@@ -13,6 +13,7 @@ import ./views { HeldTicket }
 
 pub fn add_routes(edit router: http.Router<Text>) {
   router.write("POST /tickets", issue)
+  router.write("POST /appointments/:id/check-in", check_in)
   router.read("GET /tickets/:id", show)
   router.write("DELETE /tickets/:id", leave)
 }
@@ -22,6 +23,13 @@ data WalkIn is Json { errand: Slug }
 fn issue(kiosk: Kiosk, request: Request, walk_in: WalkIn) -> Response {
   database.write(request, kiosk, (state, tx) => {
     number = queue.walk_in(edit state, tx.new_id(), walk_in.errand, tx.now)
+    http.json_of(201, views.held_ticket(state, number))
+  })
+}
+
+fn check_in(kiosk: Kiosk, request: Request, id: Str) -> Response {
+  database.write(request, kiosk, (state, tx) => {
+    number = queue.check_in(edit state, id, tx.new_id(), tx.now)
     http.json_of(201, views.held_ticket(state, number))
   })
 }

@@ -4,7 +4,15 @@ import json { Json }
 import ./state { State }
 import ./ticket { Status }
 
-pub data TicketView { number: Int, errand: Text, status: Text, counter: Text?, issued_at: Moment }
+pub data TicketView {
+  number: Int,
+  errand: Text,
+  status: Text,
+  counter: Text?,
+  issued_at: Moment,
+  appointment_at: Moment?,
+}
+
 pub TicketView is Json { writes_null = true }
 
 // A ticket as its holder sees it. No other reply has its id.
@@ -29,6 +37,7 @@ pub fn ticket(state: State, number: Int) -> TicketView {
     status: status_name(stored.status),
     counter: stored.current_call()?.counter,
     issued_at: stored.issued_at,
+    appointment_at: stored.appointment,
   }
 }
 

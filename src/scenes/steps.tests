@@ -89,3 +89,7 @@ pub fn book(clerk: TestClient, errand: Str, delay: Duration) -> Reply {
   booking = json.object().put("errand", errand).put("at", "{from_now(delay)}").put("name", "Lee")
   clerk.post("/appointments", booking.finish())
 }
+
+pub fn check_in(kiosk: TestClient, booked: Reply) -> Reply {
+  kiosk.post("/appointments/{booked.text_at("id")}/check-in", "")
+}
