@@ -25,3 +25,6 @@
   will be open. Those who are due together are called in the order that they checked in.
 - Someone who checks in early is called early by a counter that has no walk-in to take. If they miss
   that call, the second waits for their time. A due appointment's second call comes at once.
+- An errand's expected time is the mean of its last 12 services, from call to finish, without the
+  shortest and longest quarter. The manager's `minutes` counts as the first, and changing it forgets
+  the rest. A service of under a second or over four hours is ignored.

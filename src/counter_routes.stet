@@ -81,7 +81,7 @@ data Report is Json { ticket: Int }
 fn finish(clerk: Clerk, request: Request, counter: Slug, report: Report) -> Response {
   database.write(request, clerk.caller, (state, tx) => {
     require_own(state, tx, counter)
-    queue.finish(edit state, counter, report.ticket)
+    queue.finish(edit state, counter, report.ticket, tx.now)
     http.json_of(200, views.ticket(state, report.ticket))
   })
 }

@@ -1,7 +1,31 @@
-// Something that customers come to do.
+// Something that customers come to do, and how long it has been taking.
 import ./names { Label }
 
 pub type Minutes = Int where 1 <= it <= 240
+pub type ServiceSeconds = Int where 1 <= it <= 240 * 60
 
-// `minutes` is the manager's guess at how long it takes.
-pub data Errand { name: Label, minutes: Minutes }
+const remembered = 12
+
+// `minutes` is the manager's guess at how long it takes. `recent` has the latest service times,
+// oldest first. The guess counts as the first of them, so it fades as real ones come in.
+pub data Errand { name: Label, minutes: Minutes, recent: List<ServiceSeconds> }
+  where 1 <= @recent.size <= remembered
+
+pub fn Errand.new(take name: Label, minutes: Minutes) -> Errand {
+  Errand { name, minutes, recent: [minutes * 60] }
+}
+
+// A time that no service could take is a slip, such as a counter left overnight, and is ignored.
+pub fn Errand.learn(edit self, took: Duration) {
+  seconds = ServiceSeconds.of(took.seconds()) else return
+  @recent = @recent.last_items(remembered - 1) + [seconds]
+}
+
+// The mean of the recent times, without the shortest and the longest quarter, so that one odd
+// customer doesn't move everyone's estimate.
+pub fn Errand.expected_seconds(self) -> Int {
+  times = @recent.sorted()
+  quarter = times.size / 4
+  middle = times[quarter..times.size - quarter]
+  middle.sum() / middle.size
+}

@@ -13,10 +13,15 @@ pub fn add_routes(edit router: http.Router<Text>) {
 }
 
 data Offer is Json { name: Label, minutes: Minutes }
-data ErrandView is Json { errand: Text, name: Text, minutes: Int }
+data ErrandView is Json { errand: Text, name: Text, minutes: Int, expected_seconds: Int }
 
 fn view(slug: Str, errand: Errand) -> ErrandView {
-  ErrandView { errand: slug, name: errand.name, minutes: errand.minutes }
+  ErrandView {
+    errand: slug,
+    name: errand.name,
+    minutes: errand.minutes,
+    expected_seconds: errand.expected_seconds(),
+  }
 }
 
 data Errands is Json { errands: List<ErrandView> }
@@ -29,7 +34,12 @@ fn list(_: Anyone, request: Request) -> Errands {
 
 fn offer(manager: Manager, request: Request, errand: Slug, offer: Offer) -> Response {
   database.write(request, manager, (state, _) => {
-    offered = Errand { name: offer.name, minutes: offer.minutes }
+    // A new guess says that the work has changed, so the old times no longer apply.
+    offered = match state.errands.get(errand) {
+      some(known) if known.minutes == offer.minutes => Errand { ..known, name: offer.name }
+      else => Errand(offer.name, offer.minutes)
+    }
+
     state.errands.put(errand, offered)
     http.json_of(200, view(errand, offered))
   })

@@ -124,8 +124,12 @@ fn ticket_at(state: State, counter: Str, number: Int) -> Ticket {
   state.ticket(number)
 }
 
-pub fn finish(edit state: State, counter: Str, number: Int) {
+pub fn finish(edit state: State, counter: Str, number: Int, now: Moment) {
   ticket = ticket_at(state, counter, number)
+  call = ticket.current_call() else panic("a ticket that's at a counter has been called")
+  var errand = state.errand(ticket.errand)
+  errand.learn(now - call.at)
+  state.errands.put(ticket.errand, errand)
   state.tickets.put(number, Ticket { ..ticket, status: :closed(:served) })
 }
 

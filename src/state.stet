@@ -44,6 +44,10 @@ pub fn State.ticket(self, number: Int) -> Ticket {
   @tickets.get(number) else panic("no ticket is ever removed")
 }
 
+pub fn State.errand(self, slug: Str) -> Errand {
+  @errands.get(slug) else panic("an errand that's in use is never removed")
+}
+
 pub fn State.counter(self, name: Str) -> Counter {
   @counters.get(name) else panic("the caller found that the counter is open")
 }

@@ -1,5 +1,5 @@
-import server/scenarios { anonymous }
-import ./steps { log_in, offer, with_server }
+import server/scenarios { anonymous, move_clock }
+import ./steps { called, log_in, miss, offer, open, serve, take_ticket, with_center, with_server }
 
 with scenarios
 
@@ -20,5 +20,26 @@ test "there are at most 100 errands" {
     for i in 0..100 { expect offer(admin, "e{i}", 5).status() == 200 }
     expect offer(admin, "more", 5).status() == 409
     expect offer(admin, "e0", 6).status() == 200
+  })
+}
+
+fn expected_for_passport() -> Int {
+  anonymous().get("/errands").int_at("errands.0.expected_seconds")
+}
+
+test "an errand's time is learned from services, and not from missed calls" {
+  with_center(center => {
+    _ = take_ticket(center.kiosk, "passport")
+    _ = open(center.ann, "1", ["passport"])
+    number = called(center.ann, "1")
+    move_clock(1m)
+    _ = miss(center.ann, "1", number)
+    expect expected_for_passport() == 600
+
+    move_clock(2m)
+    _ = serve(center.ann, "1", 4m)
+    expect expected_for_passport() == 420
+    expect offer(center.manager, "passport", 10).int_at("expected_seconds") == 420
+    expect offer(center.manager, "passport", 15).int_at("expected_seconds") == 900
   })
 }
