@@ -23,8 +23,13 @@
   any counter that handles their errand.
 - A booking isn't refused because others are at the same time, since nobody knows yet which counters
   will be open. Those who are due together are called in the order that they checked in.
-- Someone who checks in early is called early by a counter that has no walk-in to take. If they miss
-  that call, the second waits for their time. A due appointment's second call comes at once.
+- Someone who checks in early is called early by a counter that has no walk-in to take, if it's being
+  kept for them or they fit its gap. If they miss that call, the second waits for their time. A due
+  appointment's second call comes at once.
 - An errand's expected time is the mean of its last 12 services, from call to finish, without the
   shortest and longest quarter. The manager's `minutes` counts as the first, and changing it forgets
   the rest. A service of under a second or over four hours is ignored.
+- An appointment needs a counter if no other is expected to be free for it on time. That's found by
+  handing appointments out in order of time, to the counters with the fewest errands first, and not
+  by trying every arrangement. A service that has run over is expected to end in a minute.
+- A booking keeps a counter whether or not its holder has checked in, but only until its time.

@@ -65,14 +65,19 @@ fn close(clerk: Clerk, request: Request, counter: Slug) -> Response {
   })
 }
 
-data Answer { ticket: TicketView? }
+data Answer { ticket: TicketView? = none, held_until: Moment? = none }
 Answer is Json { writes_null = true }
 
 fn call(clerk: Clerk, request: Request, counter: Slug) -> Response {
   database.write(request, clerk.caller, (state, tx) => {
     require_own(state, tx, counter)
-    called = queue.call_next(edit state, counter, tx.now)
-    http.json_of(200, Answer { ticket: called.map(number => views.ticket(state, number)) })
+    answer = match queue.call_next(edit state, counter, tx.now) {
+      :called(number) => Answer { ticket: views.ticket(state, number) }
+      :held(until) => Answer { held_until: until }
+      :nobody => Answer {}
+    }
+
+    http.json_of(200, answer)
   })
 }
 

@@ -5,41 +5,58 @@ import ./ticket { Ticket }
 // How long a walk-in who missed a call has to come back.
 const time_to_return = 2m
 
+// No service is expected to take longer, so no later appointment can affect a call.
+const bookings_ahead = 4h
+
+// How much longer a service is expected to take once it has run over.
+const overrun = 1m
+
 // An errand's position among the center's errands. Forecasts compare a great many of these.
 pub type ErrandIndex = Int where 0 <= it < 100
 
-// Someone who's in line to be called. If they've missed a call, the second waits for `not_before`.
+// Someone who is yet to be called. `not_before` holds back a second call, or the holder of a
+// booking who hasn't checked in. Those are expected just on time, and have numbers that no ticket
+// has yet.
 pub data Customer { number: Int, errand: ErrandIndex, appointment: Moment?, not_before: Moment? }
 
-// An open counter.
-pub data Desk { name: Text, handles: [Bool; 100] }
+// An open counter, and when it's expected to be free.
+pub data Desk { name: Text, handles: [Bool; 100], free_at: Moment }
 
-pub data Floor { line: List<Customer>, desks: List<Desk> }
+// `line` begins with the appointments, in order of time. `desks` begins with those that handle the
+// fewest errands, so that a plan uses them first. `takes` is each errand's expected time.
+pub data Floor { line: List<Customer>, desks: List<Desk>, takes: [Duration; 100] }
 
-pub fn Floor.of(state: State) -> Floor {
-  var errands = Map<Text, ErrandIndex>()
-  for index, slug in state.errands.all().keys() { errands[slug] = index }
+pub fn Floor.of(state: State, now: Moment) -> Floor {
+  var errands = Map<Text, ErrandIndex>(), takes = [0s; 100]
+  for index, (slug, errand) in state.errands.all().to_list() {
+    errands[slug] = index
+    takes[index] = Duration.from_seconds(errand.expected_seconds())
+  }
 
-  line = state.tickets.all_by(it => it.in_line).to_list().map(((number, ticket)) => {
-    Customer {
-      number,
-      errand: index_of(errands, ticket.errand),
-      appointment: ticket.appointment,
-      not_before: second_call_from(ticket),
-    }
-  })
+  var line = ticket_holders(state, errands) + expected_arrivals(state, errands, now)
+  line.sort_by(each => (each.appointment is none, each.appointment else now, each.number))
 
-  desks = state.counters.all().to_list().map(((name, counter)) => {
+  var desks = state.counters.all().to_list().map(((name, counter)) => {
     var handles = [false; 100]
     for errand in counter.errands { handles[index_of(errands, errand)] = true }
-    Desk { name, handles }
+    Desk { name, handles, free_at: free_at(state, name, now) }
   })
 
-  Floor { line, desks }
+  desks.sort_by(desk => desk.handles.count(is_handled => is_handled))
+  Floor { line, desks, takes }
 }
 
 fn index_of(errands: Map<Text, ErrandIndex>, slug: Str) -> ErrandIndex {
   errands.get(slug) else panic("an errand that's in use is never removed")
+}
+
+fn ticket_holders(state: State, errands: Map<Text, ErrandIndex>) -> List<Customer> {
+  state.tickets.all_by(it => it.in_line).to_list().map(((number, ticket)) => Customer {
+    number,
+    errand: index_of(errands, ticket.errand),
+    appointment: ticket.appointment,
+    not_before: second_call_from(ticket),
+  })
 }
 
 // Someone who missed an early call has until their appointment. If that's due, they're called again
@@ -47,4 +64,31 @@ fn index_of(errands: Map<Text, ErrandIndex>, slug: Str) -> ErrandIndex {
 fn second_call_from(ticket: Ticket) -> Moment? {
   :missed_once(missed_at) = ticket.status else return none
   ticket.appointment else (missed_at + time_to_return)
+}
+
+// Once a booking's time has come, no counter waits for a holder who hasn't.
+fn expected_arrivals(state: State, errands: Map<Text, ErrandIndex>, now: Moment) -> List<Customer> {
+  var arrivals = List<Customer>()
+  for booked in state.appointments
+      .all_by(it => it.at)
+      .after(now)
+      .through(now + bookings_ahead)
+      .values() {
+    if booked.ticket is not none { continue }
+    arrivals.push(Customer {
+      number: state.last_number + arrivals.size + 1,
+      errand: index_of(errands, booked.errand),
+      appointment: booked.at,
+      not_before: booked.at,
+    })
+  }
+
+  arrivals
+}
+
+fn free_at(state: State, counter: Str, now: Moment) -> Moment {
+  ticket = state.ticket(state.number_at(counter) else return now)
+  call = ticket.current_call() else panic("a ticket that's at a counter has been called")
+  ends = call.at + Duration.from_seconds(state.errand(ticket.errand).expected_seconds())
+  if ends > now { ends } else { now + overrun }
 }

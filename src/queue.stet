@@ -103,16 +103,24 @@ pub fn close_counter(edit state: State, name: Str) {
   state.counters.remove(name)
 }
 
-// Calls the next customer to an open counter, and returns their number.
-pub fn call_next(edit state: State, counter: Str, now: Moment) -> Int? {
+// `called` has a ticket's number, and `held` the time of the appointment that needs the counter.
+pub type Next = called(Int) | held(Moment) | nobody
+
+// Calls the next customer to an open counter.
+pub fn call_next(edit state: State, counter: Str, now: Moment) -> Next {
   require_free(state, counter)
-  floor = Floor.of(state)
-  desk = floor.desks.first_where(each => each.name == counter) else panic("the counter is open")
-  number = floor.line[try dispatch.choose(floor.line, desk, now)].number
+  floor = Floor.of(state, now)
+  desk = floor.desks.find_where(each => each.name == counter) else panic("the counter is open")
+  number = match dispatch.decide(floor, desk, now) {
+    :call(position) => floor.line[position].number
+    :hold(until) => return :held(until)
+    :nobody => return :nobody
+  }
+
   var ticket = state.ticket(number)
   ticket.call(Call { counter, at: now })
   state.tickets.put(number, ticket)
-  number
+  :called(number)
 }
 
 // A clerk's report names the ticket, so that one which is sent twice can't end the next customer's.

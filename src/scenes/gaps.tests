@@ -1,0 +1,66 @@
+import server/scenarios { move_clock }
+import ./steps { book, call, called, check_in, open, serve, take_ticket, with_center }
+
+with scenarios
+
+test "a short errand is fitted in before an appointment, and a long one waits" {
+  with_center(center => {
+    booked = book(center.ann, "stamp", 5m)
+    for errand in ["passport", "stamp"] { _ = take_ticket(center.kiosk, errand) }
+    _ = open(center.ann, "1", ["stamp", "passport"])
+    expect serve(center.ann, "1", 2m) == 2
+
+    held = call(center.ann, "1")
+    expect held.json_at("ticket") == "null" and held.text_at("held_until") == booked.text_at("at")
+
+    // The counter was only being kept for them, so they needn't wait for their time.
+    _ = check_in(center.kiosk, booked)
+    expect serve(center.ann, "1") == 3
+    expect serve(center.ann, "1") == 1
+  })
+}
+
+test "a counter isn't kept for someone who is late, or has canceled" {
+  with_center(center => {
+    (_, canceled) = (book(center.ann, "stamp", 5m), book(center.ann, "stamp", 8m))
+    _ = take_ticket(center.kiosk, "passport")
+    _ = open(center.ann, "1", ["stamp", "passport"])
+    move_clock(5m)
+    expect call(center.ann, "1").text_at("held_until") == canceled.text_at("at")
+    _ = center.ann.delete("/appointments/{canceled.text_at("id")}")
+    expect called(center.ann, "1") == 1
+  })
+}
+
+test "one appointment keeps only one of two counters" {
+  with_center(center => {
+    _ = book(center.ann, "passport", 5m)
+    for _ in 0..2 { _ = take_ticket(center.kiosk, "passport") }
+    _ = open(center.ann, "1", ["passport"])
+    _ = open(center.bo, "2", ["passport"])
+    expect called(center.ann, "1") == 1
+    expect call(center.bo, "2").json_at("ticket") == "null"
+  })
+}
+
+test "two appointments that overlap keep both counters, but not one that can't serve them" {
+  with_center(center => {
+    (_, second) = (book(center.ann, "stamp", 5m), book(center.ann, "stamp", 6m))
+    _ = take_ticket(center.kiosk, "passport")
+    _ = open(center.ann, "1", ["stamp", "passport"])
+    _ = open(center.bo, "2", ["stamp"])
+    expect call(center.ann, "1").text_at("held_until") == second.text_at("at")
+    _ = open(center.ann, "1", ["passport"])
+    expect called(center.ann, "1") == 1
+  })
+}
+
+test "the gaps are measured by recent service times" {
+  with_center(center => {
+    _ = open(center.ann, "1", ["passport"])
+    for _ in 0..4 { _ = take_ticket(center.kiosk, "passport") }
+    for _ in 0..3 { _ = serve(center.ann, "1", 4m) }
+    _ = book(center.ann, "passport", 5m)
+    expect called(center.ann, "1") == 4
+  })
+}
