@@ -33,3 +33,5 @@
   handing appointments out in order of time, to the counters with the fewest errands first, and not
   by trying every arrangement. A service that has run over is expected to end in a minute.
 - A booking keeps a counter whether or not its holder has checked in, but only until its time.
+- An estimate supposes that the open counters stay open, everyone answers their call, and every
+  booking's holder comes just on time. There's none if that wouldn't reach the ticket in 24 hours.

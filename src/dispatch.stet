@@ -70,9 +70,9 @@ fn stand_in(
 
 // A counter takes a due appointment if there is one, and then a walk-in, and then someone who is
 // early for their appointment. The lowest turn goes first.
-type Turn = (Int, Moment, Int)
+pub type Turn = (Int, Moment, Int)
 
-fn turn(customer: Customer, now: Moment) -> Turn {
+pub fn turn(customer: Customer, now: Moment) -> Turn {
   match customer.appointment {
     some(at) if at <= now => (0, at, customer.number)
     none => (1, now, customer.number)

@@ -5,8 +5,8 @@ import ./ticket { Ticket }
 // How long a walk-in who missed a call has to come back.
 const time_to_return = 2m
 
-// No service is expected to take longer, so no later appointment can affect a call.
-const bookings_ahead = 4h
+// An appointment that's further off than this can't affect a call.
+const longest_service = 4h
 
 // How much longer a service is expected to take once it has run over.
 const overrun = 1m
@@ -26,14 +26,15 @@ pub data Desk { name: Text, handles: [Bool; 100], free_at: Moment }
 // fewest errands, so that a plan uses them first. `takes` is each errand's expected time.
 pub data Floor { line: List<Customer>, desks: List<Desk>, takes: [Duration; 100] }
 
-pub fn Floor.of(state: State, now: Moment) -> Floor {
+// The floor as it is now, with the bookings that matter to any call up to `until`.
+pub fn Floor.of(state: State, now: Moment, until: Moment) -> Floor {
   var errands = Map<Text, ErrandIndex>(), takes = [0s; 100]
   for index, (slug, errand) in state.errands.all().to_list() {
     errands[slug] = index
     takes[index] = Duration.from_seconds(errand.expected_seconds())
   }
 
-  var line = ticket_holders(state, errands) + expected_arrivals(state, errands, now)
+  var line = ticket_holders(state, errands) + expected_arrivals(state, errands, now, until)
   line.sort_by(each => (each.appointment is none, each.appointment else now, each.number))
 
   var desks = state.counters.all().to_list().map(((name, counter)) => {
@@ -67,13 +68,15 @@ fn second_call_from(ticket: Ticket) -> Moment? {
 }
 
 // Once a booking's time has come, no counter waits for a holder who hasn't.
-fn expected_arrivals(state: State, errands: Map<Text, ErrandIndex>, now: Moment) -> List<Customer> {
+fn expected_arrivals(
+  state: State,
+  errands: Map<Text, ErrandIndex>,
+  now: Moment,
+  until: Moment,
+) -> List<Customer> {
   var arrivals = List<Customer>()
-  for booked in state.appointments
-      .all_by(it => it.at)
-      .after(now)
-      .through(now + bookings_ahead)
-      .values() {
+  coming = state.appointments.all_by(it => it.at).after(now).through(until + longest_service)
+  for booked in coming.values() {
     if booked.ticket is not none { continue }
     arrivals.push(Customer {
       number: state.last_number + arrivals.size + 1,

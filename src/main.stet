@@ -9,6 +9,7 @@ import server/members
 import server/saved_state
 import ./accounts
 import ./appointment_routes
+import ./board_routes
 import ./counter_routes
 import ./errand_routes
 import ./roles { Role }
@@ -21,6 +22,7 @@ fn add_routes(edit router: http.Router<Text>) {
   ticket_routes.add_routes(edit router)
   counter_routes.add_routes(edit router)
   appointment_routes.add_routes(edit router)
+  board_routes.add_routes(edit router)
   router.health("/healthz", () => true)
 }
 

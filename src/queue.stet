@@ -109,7 +109,7 @@ pub type Next = called(Int) | held(Moment) | nobody
 // Calls the next customer to an open counter.
 pub fn call_next(edit state: State, counter: Str, now: Moment) -> Next {
   require_free(state, counter)
-  floor = Floor.of(state, now)
+  floor = Floor.of(state, now, until: now)
   desk = floor.desks.find_where(each => each.name == counter) else panic("the counter is open")
   number = match dispatch.decide(floor, desk, now) {
     :call(position) => floor.line[position].number

@@ -5,6 +5,7 @@ import server/http { Anyone, Request, Response }
 import server/rate
 import server/rules
 import server/verbs { Verbs }
+import ./forecast
 import ./names { Slug }
 import ./queue
 import ./roles { Kiosk }
@@ -23,21 +24,22 @@ data WalkIn is Json { errand: Slug }
 fn issue(kiosk: Kiosk, request: Request, walk_in: WalkIn) -> Response {
   database.write(request, kiosk, (state, tx) => {
     number = queue.walk_in(edit state, tx.new_id(), walk_in.errand, tx.now)
-    http.json_of(201, views.held_ticket(state, number))
+    http.json_of(201, views.held_ticket(state, number, forecast.prospect(state, number, tx.now)))
   })
 }
 
 fn check_in(kiosk: Kiosk, request: Request, id: Str) -> Response {
   database.write(request, kiosk, (state, tx) => {
     number = queue.check_in(edit state, id, tx.new_id(), tx.now)
-    http.json_of(201, views.held_ticket(state, number))
+    http.json_of(201, views.held_ticket(state, number, forecast.prospect(state, number, tx.now)))
   })
 }
 
 fn show(_: Anyone, request: Request, id: Str) -> HeldTicket {
+  now = Clock.now()
   database.read(request, state => {
     (number, _) = error.found(state.tickets.find(it => it.id, id))
-    views.held_ticket(state, number)
+    views.held_ticket(state, number, forecast.prospect(state, number, now))
   })
 }
 

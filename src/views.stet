@@ -1,6 +1,7 @@
 // How tickets look in replies.
 import format { Flat }
 import json { Json }
+import ./forecast { Prospect }
 import ./state { State }
 import ./ticket { Status }
 
@@ -16,7 +17,13 @@ pub data TicketView {
 pub TicketView is Json { writes_null = true }
 
 // A ticket as its holder sees it. No other reply has its id.
-pub data HeldTicket { id: Text, ticket: Flat<TicketView> }
+pub data HeldTicket {
+  id: Text,
+  ticket: Flat<TicketView>,
+  place: Int?,
+  estimated_wait_seconds: Int?,
+}
+
 pub HeldTicket is Json { writes_null = true }
 
 fn status_name(status: Status) -> Str {
@@ -41,6 +48,14 @@ pub fn ticket(state: State, number: Int) -> TicketView {
   }
 }
 
-pub fn held_ticket(state: State, number: Int) -> HeldTicket {
-  HeldTicket { id: state.ticket(number).id, ticket: Flat { value: ticket(state, number) } }
+pub fn seconds(wait: Duration?) -> Int? { wait.map(it => it.round_up(1s).seconds()) }
+
+// `prospect` is none for a ticket that's no longer in line.
+pub fn held_ticket(state: State, number: Int, prospect: Prospect?) -> HeldTicket {
+  HeldTicket {
+    id: state.ticket(number).id,
+    ticket: Flat(ticket(state, number)),
+    place: prospect?.place,
+    estimated_wait_seconds: seconds(prospect?.wait),
+  }
 }
