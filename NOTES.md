@@ -35,3 +35,5 @@
 - A booking keeps a counter whether or not its holder has checked in, but only until its time.
 - An estimate supposes that the open counters stay open, everyone answers their call, and every
   booking's holder comes just on time. There's none if that wouldn't reach the ticket in 24 hours.
+- Reports compare the estimate that was given at the kiosk with the time from then until the first
+  call. So an appointment's wait includes the time that its holder came early.

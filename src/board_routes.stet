@@ -4,7 +4,6 @@ import server/http { Anyone, Request }
 import server/verbs { Verbs }
 import ./forecast
 import ./state { database }
-import ./views
 
 pub fn add_routes(edit router: http.Router<Text>) { router.read("GET /board", show) }
 
@@ -23,7 +22,7 @@ fn show(_: Anyone, request: Request) -> Board {
       number,
       errand: state.ticket(number).errand,
       place: prospect.place,
-      estimated_wait_seconds: views.seconds(prospect.wait),
+      estimated_wait_seconds: prospect.wait_seconds,
     }),
   })
 }

@@ -5,9 +5,9 @@ import ./state { State }
 
 const horizon = 24h
 
-// `place` counts from 1, among those who hold a ticket for the same errand. `wait` is none if the
-// open counters wouldn't reach the ticket within the horizon.
-pub data Prospect { place: Int, wait: Duration? }
+// `place` counts from 1, among those who hold a ticket for the same errand. `wait_seconds` is none
+// if the open counters wouldn't reach the ticket within the horizon.
+pub data Prospect { place: Int, wait_seconds: Int? }
 
 // Returns the prospect of each ticket that's in line, by number, in the order of their calls.
 pub fn prospects(state: State, now: Moment) -> Map<Int, Prospect> {
@@ -23,7 +23,7 @@ pub fn prospects(state: State, now: Moment) -> Map<Int, Prospect> {
     ahead[customer.errand] += 1
     found[customer.number] = Prospect {
       place: ahead[customer.errand],
-      wait: at.map(it => it - now),
+      wait_seconds: at.map(it => (it - now).round_up(1s).seconds()),
     }
   }
 

@@ -12,6 +12,7 @@ import ./appointment_routes
 import ./board_routes
 import ./counter_routes
 import ./errand_routes
+import ./report_routes
 import ./roles { Role }
 import ./state { database }
 import ./ticket_routes
@@ -23,6 +24,7 @@ fn add_routes(edit router: http.Router<Text>) {
   counter_routes.add_routes(edit router)
   appointment_routes.add_routes(edit router)
   board_routes.add_routes(edit router)
+  report_routes.add_routes(edit router)
   router.health("/healthz", () => true)
 }
 

@@ -3,6 +3,7 @@ import error
 import ./appointment { Appointment }
 import ./dispatch
 import ./floor { Floor }
+import ./forecast { Prospect }
 import ./state { Counter, State }
 import ./ticket { Call, Ticket }
 
@@ -17,8 +18,11 @@ pub fn require_errand(state: State, errand: Str) {
   }
 }
 
-// Puts a new ticket in line, and returns its number.
-fn issue(edit state: State, take ticket: Ticket) -> Int {
+// A new ticket's number, and what its holder is told.
+pub type Issued = (Int, Prospect)
+
+// Puts a new ticket in line, and saves its estimate with it.
+fn issue(edit state: State, ticket: Ticket) -> Issued {
   require_errand(state, ticket.errand)
   limit = if ticket.appointment is none { max_in_line_for_walk_ins } else { max_in_line }
   if state.tickets.all_by(it => it.in_line).count() >= limit {
@@ -26,11 +30,15 @@ fn issue(edit state: State, take ticket: Ticket) -> Int {
   }
 
   state.last_number += 1
-  state.tickets.insert(state.last_number, ticket)
-  state.last_number
+  number = state.last_number
+  state.tickets.insert(number, ticket)
+  prospect =
+    forecast.prospect(state, number, ticket.issued_at) else panic("a new ticket is in line")
+  state.tickets.put(number, Ticket { ..ticket, estimated_seconds: prospect.wait_seconds })
+  (number, prospect)
 }
 
-pub fn walk_in(edit state: State, id: Str, errand: Str, now: Moment) -> Int {
+pub fn walk_in(edit state: State, id: Str, errand: Str, now: Moment) -> Issued {
   issue(edit state, Ticket { id, errand, issued_at: now })
 }
 
@@ -61,7 +69,7 @@ pub fn cancel(edit state: State, id: Str) {
   state.appointments.remove(id)
 }
 
-pub fn check_in(edit state: State, appointment_id: Str, ticket_id: Str, now: Moment) -> Int {
+pub fn check_in(edit state: State, appointment_id: Str, ticket_id: Str, now: Moment) -> Issued {
   booked = not_checked_in(state, appointment_id)
   if now < booked.check_in_opens() {
     fail error.conflict("Check-in opens an hour before the appointment.", code: "too_early")
@@ -72,9 +80,9 @@ pub fn check_in(edit state: State, appointment_id: Str, ticket_id: Str, now: Mom
   }
 
   ticket = Ticket { id: ticket_id, errand: booked.errand, appointment: booked.at, issued_at: now }
-  number = issue(edit state, ticket)
+  (number, prospect) = issue(edit state, ticket)
   state.appointments.put(appointment_id, Appointment { ..booked, ticket: number })
-  number
+  (number, prospect)
 }
 
 // The holder of the ticket with this id gives up their place.

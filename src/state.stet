@@ -11,6 +11,7 @@ pub data Counter { clerk: Text, errands: List<Text> }
 
 pub data TicketIndexes {
   id: store.Index<Text>,
+  issued_at: store.Index<Moment>,
   in_line: store.Index<Text>,  // by errand
   at_counter: store.Index<Text>,
 }
@@ -18,6 +19,7 @@ pub data TicketIndexes {
 pub TicketIndexes is store.Indexes<Int, Ticket> {
   fn add_keys(edit self, _number: Int, row: Ticket) {
     @id.add_unique(row.id)
+    @issued_at.add(row.issued_at)
     if row.is_in_line() { @in_line.add(row.errand) }
     if row.current_call() is some(call) { @at_counter.add_unique(call.counter) }
   }
@@ -96,5 +98,19 @@ pub State is saved_state.Stored {
     })
 
     tx.guard_rule("someone who misses a call gets exactly one more", in_steps)
+
+    // Apart from its status, a ticket only ever gains its wait, at the first call.
+    kept_as_issued = tickets.all_changes(before.tickets, (_, was, is_now) => {
+      (some(earlier), some(later)) = (was, is_now) else return true
+      waited_seconds = if earlier.status is :waiting {
+        later.waited_seconds
+      } else {
+        earlier.waited_seconds
+      }
+
+      later == Ticket { ..earlier, status: later.status, waited_seconds }
+    })
+
+    tx.guard_rule("a ticket's estimate and wait are never rewritten", kept_as_issued)
   }
 }

@@ -50,3 +50,15 @@ test "a ticket isn't closed after one miss, or called a third time" {
   expect not may_set(center([walk_in("a", status: :second_call(at_1))]), 1, :missed_once(start))
   expect not may_set(center([walk_in("a", status: :closed(:no_show))]), 1, :waiting)
 }
+
+test "a ticket's estimate and wait are never rewritten" {
+  before = center([walk_in("a", status: :first_call(at_1))])
+  served = walk_in("a", status: :closed(:served))
+  expect is_allowed(before, "ann", state => state.tickets.put(1, served))
+  for changed in [
+    Ticket { ..served, estimated_seconds: 1 },
+    Ticket { ..served, waited_seconds: 1 },
+  ] {
+    expect not is_allowed(before, "ann", state => state.tickets.put(1, changed))
+  }
+}

@@ -11,13 +11,17 @@ pub type Status =
   | closed(Outcome)
 
 // Staff and the board know a ticket by its number, which is its key. `id` is the holder's secret.
-// `appointment` is the time that was booked, and none for a walk-in.
+// `appointment` is the time that was booked, and none for a walk-in. `estimated_seconds` is the
+// wait that they were told at the kiosk, and `waited_seconds` is how long their first call really
+// took.
 pub data Ticket {
   id: Text,
   errand: Text,
   appointment: Moment? = none,
   issued_at: Moment,
   status: Status = :waiting,
+  estimated_seconds: Int? = none,
+  waited_seconds: Int? = none,
 }
 
 // Every step that a saved ticket may take. state.stet holds each change to this.
@@ -42,7 +46,12 @@ pub fn Ticket.current_call(self) -> Call? {
 pub fn Ticket.call(edit self, take call: Call) {
   require @is_in_line()
 
-  @status = if @status is :waiting { :first_call(call) } else { :second_call(call) }
+  if @status is :waiting {
+    @waited_seconds = max(call.at - @issued_at, 0s).seconds()  // The clock may have been set back.
+    @status = :first_call(call)
+  } else {
+    @status = :second_call(call)
+  }
 }
 
 pub fn Ticket.miss(edit self, now: Moment) {

@@ -23,15 +23,15 @@ data WalkIn is Json { errand: Slug }
 
 fn issue(kiosk: Kiosk, request: Request, walk_in: WalkIn) -> Response {
   database.write(request, kiosk, (state, tx) => {
-    number = queue.walk_in(edit state, tx.new_id(), walk_in.errand, tx.now)
-    http.json_of(201, views.held_ticket(state, number, forecast.prospect(state, number, tx.now)))
+    (number, prospect) = queue.walk_in(edit state, tx.new_id(), walk_in.errand, tx.now)
+    http.json_of(201, views.held_ticket(state, number, prospect))
   })
 }
 
 fn check_in(kiosk: Kiosk, request: Request, id: Str) -> Response {
   database.write(request, kiosk, (state, tx) => {
-    number = queue.check_in(edit state, id, tx.new_id(), tx.now)
-    http.json_of(201, views.held_ticket(state, number, forecast.prospect(state, number, tx.now)))
+    (number, prospect) = queue.check_in(edit state, id, tx.new_id(), tx.now)
+    http.json_of(201, views.held_ticket(state, number, prospect))
   })
 }
 

@@ -48,14 +48,12 @@ pub fn ticket(state: State, number: Int) -> TicketView {
   }
 }
 
-pub fn seconds(wait: Duration?) -> Int? { wait.map(it => it.round_up(1s).seconds()) }
-
 // `prospect` is none for a ticket that's no longer in line.
 pub fn held_ticket(state: State, number: Int, prospect: Prospect?) -> HeldTicket {
   HeldTicket {
     id: state.ticket(number).id,
     ticket: Flat(ticket(state, number)),
     place: prospect?.place,
-    estimated_wait_seconds: seconds(prospect?.wait),
+    estimated_wait_seconds: prospect?.wait_seconds,
   }
 }
