@@ -37,3 +37,8 @@
   booking's holder comes just on time. There's none if that wouldn't reach the ticket in 24 hours.
 - Reports compare the estimate that was given at the kiosk with the time from then until the first
   call. So an appointment's wait includes the time that its holder came early.
+- Nothing ends with the day. Numbers go on rising, and tickets and counters stay open until someone
+  closes them. Clearing the queue spares those who are owed a second call.
+- Removing a clerk closes their free counters. A manager has to finish and close a busy one.
+- An errand can't be withdrawn while a counter, an open ticket or a booking that can still be used
+  has it. Withdrawing it deletes its lapsed bookings, and leaves its tickets in the reports.

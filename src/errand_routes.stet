@@ -4,12 +4,14 @@ import server/http { Anyone, Request, Response }
 import server/verbs { Verbs }
 import ./errand { Errand, Minutes }
 import ./names { Label, Slug }
+import ./queue
 import ./roles { Manager }
 import ./state { database }
 
 pub fn add_routes(edit router: http.Router<Text>) {
   router.read("GET /errands", list)
   router.write("PUT /errands/:errand", offer)
+  router.write("DELETE /errands/:errand", withdraw)
 }
 
 data Offer is Json { name: Label, minutes: Minutes }
@@ -42,5 +44,12 @@ fn offer(manager: Manager, request: Request, errand: Slug, offer: Offer) -> Resp
 
     state.errands.put(errand, offered)
     http.json_of(200, view(errand, offered))
+  })
+}
+
+fn withdraw(manager: Manager, request: Request, errand: Slug) -> Response {
+  database.write(request, manager, (state, tx) => {
+    queue.withdraw_errand(edit state, errand, tx.now)
+    http.empty(204)
   })
 }

@@ -71,11 +71,11 @@ pub fn cancel(edit state: State, id: Str) {
 
 pub fn check_in(edit state: State, appointment_id: Str, ticket_id: Str, now: Moment) -> Issued {
   booked = not_checked_in(state, appointment_id)
-  if now < booked.check_in_opens() {
+  if now < booked.at - appointment.max_early {
     fail error.conflict("Check-in opens an hour before the appointment.", code: "too_early")
   }
 
-  if now > booked.check_in_closes() {
+  if now > booked.at + appointment.max_late {
     fail error.conflict("That appointment has passed. Take a walk-in ticket.", code: "too_late")
   }
 
@@ -95,6 +95,35 @@ pub fn leave(edit state: State, id: Str) {
   state.tickets.put(number, Ticket { ..ticket, status: :closed(:left) })
 }
 
+// Closes the tickets that are still waiting for a first call, as at the end of the day, and returns
+// how many. Those who are owed a second call keep it.
+pub fn clear(edit state: State) -> Int {
+  var turned_away = 0
+  for (number, ticket) in state.tickets.all_by(it => it.in_line).to_list() {
+    if ticket.status is not :waiting { continue }
+    state.tickets.put(number, Ticket { ..ticket, status: :closed(:turned_away) })
+    turned_away += 1
+  }
+
+  turned_away
+}
+
+// Removes an errand that nobody needs, along with its bookings that nobody came for.
+pub fn withdraw_errand(edit state: State, errand: Str, now: Moment) {
+  _ = error.found(state.errands.get(errand))
+  unused = state.appointments.all_with_key(it => it.unused, errand).to_list()
+  is_needed = state.tickets.count_by(it => it.in_line, errand) > 0
+    or state.tickets.all_by(it => it.at_counter).values().any(ticket => ticket.errand == errand)
+    or state.counters.all().values().any(counter => counter.errands.has(errand))
+    or unused.any(((_, booked)) => now <= booked.at + appointment.max_late)
+  if is_needed {
+    fail error.conflict("A counter, a ticket or a booking has that errand.", code: "errand_in_use")
+  }
+
+  for (id, _) in unused { state.appointments.remove(id) }
+  state.errands.remove(errand)
+}
+
 pub fn open_counter(edit state: State, name: Str, take counter: Counter) {
   for errand in counter.errands { require_errand(state, errand) }
   state.counters.put(name, counter)
@@ -109,6 +138,14 @@ fn require_free(state: State, counter: Str) {
 pub fn close_counter(edit state: State, name: Str) {
   require_free(state, name)
   state.counters.remove(name)
+}
+
+// Closes those of a clerk's counters that have no customer, so that estimates stop counting on
+// them.
+pub fn close_free_counters(edit state: State, clerk: Str) {
+  for (name, counter) in state.counters.all().to_list() {
+    if counter.clerk == clerk and state.number_at(name) is none { state.counters.remove(name) }
+  }
 }
 
 // `called` has a ticket's number, and `held` the time of the appointment that needs the counter.

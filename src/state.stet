@@ -25,10 +25,16 @@ pub TicketIndexes is store.Indexes<Int, Ticket> {
   }
 }
 
-pub data AppointmentIndexes { at: store.Index<Moment> }
+pub data AppointmentIndexes {
+  at: store.Index<Moment>,
+  unused: store.Index<Text>,  // by errand, until its holder checks in
+}
 
 pub AppointmentIndexes is store.Indexes<Text, Appointment> {
-  fn add_keys(edit self, _id: Text, row: Appointment) { @at.add(row.at) }
+  fn add_keys(edit self, _id: Text, row: Appointment) {
+    @at.add(row.at)
+    if row.ticket is none { @unused.add(row.errand) }
+  }
 }
 
 pub type State {

@@ -1,7 +1,7 @@
 // One customer's ticket, and the steps that it may take.
 
 pub data Call { counter: Text, at: Moment }
-pub type Outcome = served | no_show | left
+pub type Outcome = served | no_show | left | turned_away
 
 pub type Status =
   | waiting
@@ -26,7 +26,7 @@ pub data Ticket {
 
 // Every step that a saved ticket may take. state.stet holds each change to this.
 pub table is_step(from: Status, to: Status) -> Bool {
-  :waiting        | :first_call(_) or :closed(:left)      => true
+  :waiting        | :first_call(_) or :closed(:left) or :closed(:turned_away) => true
   :first_call(_)  | :missed_once(_) or :closed(:served)   => true
   :missed_once(_) | :second_call(_) or :closed(:left)     => true
   :second_call(_) | :closed(:served) or :closed(:no_show) => true

@@ -1,4 +1,4 @@
-// The kiosk issues tickets, and customers follow them.
+// The kiosk issues tickets, customers follow them, and a manager clears what's left.
 import error
 import json { Json }
 import server/http { Anyone, Request, Response }
@@ -8,7 +8,7 @@ import server/verbs { Verbs }
 import ./forecast
 import ./names { Slug }
 import ./queue
-import ./roles { Kiosk }
+import ./roles { Kiosk, Manager }
 import ./state { database }
 import ./views { HeldTicket }
 
@@ -17,6 +17,7 @@ pub fn add_routes(edit router: http.Router<Text>) {
   router.write("POST /appointments/:id/check-in", check_in)
   router.read("GET /tickets/:id", show)
   router.write("DELETE /tickets/:id", leave)
+  router.write("POST /queue/clear", clear)
 }
 
 data WalkIn is Json { errand: Slug }
@@ -51,5 +52,13 @@ fn leave(_: Anyone<Leavers>, request: Request, id: Str) -> Response {
   database.write(request, rules.no_caller(), (state, _) => {
     queue.leave(edit state, id)
     http.empty(204)
+  })
+}
+
+data Cleared is Json { turned_away: Int }
+
+fn clear(manager: Manager, request: Request) -> Response {
+  database.write(request, manager, (state, _) => {
+    http.json_of(200, Cleared { turned_away: queue.clear(edit state) })
   })
 }
