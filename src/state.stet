@@ -4,7 +4,7 @@ import server/store
 import ./appointment { Appointment }
 import ./errand { Errand }
 import ./roles
-import ./ticket { Ticket }
+import ./ticket { Call, Ticket }
 
 // An open counter. `clerk` is the id of the account that opened it.
 pub data Counter { clerk: Text, errands: List<Text> }
@@ -118,5 +118,50 @@ pub State is saved_state.Stored {
     })
 
     tx.guard_rule("a ticket's estimate and wait are never rewritten", kept_as_issued)
+
+    guard_calls(before, after, edit tx)
   }
+}
+
+// dispatch.stet is proved to choose fairly from the Floor that it's given. These rules test each
+// call against the stored rows instead, so they also cover how that Floor was made.
+fn guard_calls(before: State, after: State, edit tx: Tx) {
+  at_right_counter = all_calls(before, after, (_, called, call) => {
+    after.counters.get(call.counter) is some(counter) and counter.errands.has(called.errand)
+  })
+
+  tx.guard_rule("a call is to an open counter that handles the errand", at_right_counter)
+
+  in_ticket_order = all_calls(before, after, (number, called, _) => {
+    if called.appointment is not none or called.status is not :first_call(_) { return true }
+    earlier = after.tickets.all_with_key(it => it.in_line, called.errand).before(number).values()
+    not earlier.any(other => other.appointment is none and other.status is :waiting)
+  })
+
+  tx.guard_rule("walk-ins for an errand are first called in ticket order", in_ticket_order)
+
+  due_first = all_calls(before, after, (_, called, call) => {
+    if called.appointment is not none { return true }
+    counter = after.counters.get(call.counter) else return true  // The first rule refuses that.
+    not counter.errands.any(errand => {
+      in_line = after.tickets.all_with_key(it => it.in_line, errand).values()
+      in_line.any(other => other.appointment is some(at) and at <= call.at)
+    })
+  })
+
+  tx.guard_rule("a due appointment goes ahead of any walk-in", due_first)
+
+  nobody_stranded = after.counters.all_changes(before.counters, (name, _, is_now) => {
+    is_now is not none or after.number_at(name) is none
+  })
+
+  tx.guard_rule("a counter doesn't close on a customer", nobody_stranded)
+}
+
+// Whether `rule` holds for each call that a change made.
+fn all_calls(before: State, after: State, rule: fn(Int, Ticket, Call) -> Bool) -> Bool {
+  after.tickets.all_changes(before.tickets, (number, _, is_now) => {
+    changed = is_now else return true
+    rule(number, changed, changed.current_call() else return true)
+  })
 }

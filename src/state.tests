@@ -1,6 +1,6 @@
 // These tests break the rules in `State.rules` on purpose. The routes never do, so nothing else
 // would notice if a rule were weakened or removed.
-import ./ticket { Call, Status }
+import ./ticket { Status }
 
 const start = Moment.from_seconds(1_800_000_000)
 const at_1 = Call { counter: "1", at: start }
@@ -61,4 +61,38 @@ test "a ticket's estimate and wait are never rewritten" {
   ] {
     expect not is_allowed(before, "ann", state => state.tickets.put(1, changed))
   }
+}
+
+test "a call is to an open counter that handles the errand" {
+  before = center([walk_in("a"), walk_in("b", "passport")])
+  expect may_set(before, 1, :first_call(at_1))
+  expect not may_set(before, 1, :first_call(Call { counter: "2", at: start }))
+  expect not may_set(before, 2, :first_call(at_1))
+}
+
+test "walk-ins for an errand are first called in ticket order" {
+  expect not may_set(center([walk_in("a"), walk_in("b")]), 2, :first_call(at_1))
+  for first in [walk_in("a", "passport"), walk_in("a", status: :missed_once(start))] {
+    expect may_set(center([first, walk_in("b")]), 2, :first_call(at_1))
+  }
+}
+
+test "a due appointment goes ahead of any walk-in" {
+  due = Ticket { ..walk_in("b"), appointment: start }
+  expect not may_set(center([walk_in("a"), due]), 1, :first_call(at_1))
+  expect not may_set(
+    center([walk_in("a", status: :missed_once(start)), due]),
+    1,
+    :second_call(at_1),
+  )
+  expect may_set(
+    center([walk_in("a"), Ticket { ..due, appointment: start + 1ms }]),
+    1,
+    :first_call(at_1),
+  )
+}
+
+test "a counter doesn't close on a customer" {
+  before = center([walk_in("a", status: :first_call(at_1))])
+  expect not is_allowed(before, "ann", state => state.counters.remove("1"))
 }
