@@ -1,0 +1,231 @@
+// Plays generated days at a small center, and holds every call to the rules as SPEC.md and NOTES.md
+// word them. The `Day` keeps its own books, and asks the real code only what it decided.
+import ./errand { Errand }
+
+table Job | minutes: Int {
+  short   | 2
+  medium  | 5
+  long    | 13
+}
+
+type Window = a | b | c
+type Pick = Int where 0 <= it <= 3
+type Soon = Int where 0 <= it <= 20
+
+type Step =
+  | walk_in(Job)
+  | book(Job, minutes_ahead: Soon)
+  | check_in(Pick)
+  | leave(Pick)
+  | open(Window, Job, Job)
+  | close(Window)
+  | call(Window)
+  | miss(Window)
+  | pass(minutes: Pick)
+
+data Booking { id: Text, job: Job, at: Moment }
+data Person { number: Int, job: Job, at: Moment?, calls: Int = 0, back_at: Moment? = none }
+data Serving { person: Person, until: Moment }
+
+// Every service takes just its job's minutes, so the expected times never change.
+data Day {
+  state: State,
+  now: Moment = Moment.from_seconds(1_800_000_000),
+  ids: Int = 0,
+  bookings: List<Booking> = [],
+  line: List<Person> = [],
+  open: Map<Window, List<Job>> = Map(),
+  serving: Map<Window, Serving> = Map(),
+}
+
+// Begins with two counters that share an errand, so that a few steps reach the hard cases.
+fn Day.new() -> Day {
+  var day = Day { state: State {} }
+  for job in Job.all {
+    day.state.errands.put(job.name, Errand(job.name, job.minutes))
+  }
+
+  day.take_step(:open(:a, :short, :long))
+  day.take_step(:open(:b, :medium, :long))
+  day
+}
+
+fn Day.new_id(edit self) -> Text {
+  @ids += 1
+  @ids.zero_pad(6)
+}
+
+fn Day.take_step(edit self, step: Step) {
+  match step {
+    :walk_in(job) => {
+      id = @new_id()
+      (number, _) = walk_in(edit @state, id, job.name, @now)
+      @line.push(Person { number, job, at: none })
+    }
+    :book(job, minutes) => {
+      booking = Booking { id: @new_id(), job, at: @now + 1m * minutes }
+      book(
+        edit @state,
+        booking.id,
+        Appointment { errand: job.name, at: booking.at, name: "Lee" },
+        @now,
+      )
+      @bookings.push(booking)
+    }
+    :check_in(pick) => if pick < @bookings.size { @arrive(@bookings.remove(pick)) }
+    :leave(pick) => if pick < @line.size {
+      id = copy @state.ticket(@line.remove(pick).number).id
+      leave(edit @state, id)
+    }
+    :open(window, first, second) => {
+      open_counter(edit @state, window.name, Counter {
+        clerk: "ann",
+        errands: [first.name, second.name],
+      })
+
+      @open[window] = [first, second]
+    }
+    :close(window) => if not @serving.has(window) {
+      close_counter(edit @state, window.name)
+      _ = @open.swap_remove(window)
+    }
+    :call(window) => { _ = @call(window) }
+    :miss(window) => if @serving.swap_remove(window) is some(Serving { person, .. }) {
+      miss(edit @state, window.name, person.number, @now)
+      back_at = person.at else (@now + 2m)
+      if person.calls == 1 { @line.push(Person { ..person, back_at }) }
+      expect @state.ticket(person.number).is_in_line() == (person.calls == 1)
+    }
+    :pass(minutes) => for _ in 0..minutes { @tick() }
+  }
+}
+
+fn Day.arrive(edit self, booking: Booking) {
+  id = @new_id()
+  (number, _) = check_in(edit @state, booking.id, id, @now) catch e {
+    expect e.status == 409 and @now > booking.at + 15m
+    return
+  }
+
+  expect @now <= booking.at + 15m
+  @line.push(Person { number, job: booking.job, at: booking.at })
+}
+
+fn Day.tick(edit self) {
+  @now += 1m
+  for window in Window.all {
+    Serving { person, until } = @serving.get(window) else continue
+    if until > @now { continue }
+    finish(edit @state, window.name, person.number, @now)
+    _ = @serving.swap_remove(window)
+  }
+}
+
+// The appointments that would begin before a job that starts now has ended.
+fn Day.appointments_during(self, job: Job) -> List<(Job, Moment)> {
+  coming = @bookings.filter(each => each.at > @now).map(each => (each.job, each.at))
+  here = @line.filter_map(each => (each.job, try each.at))
+  (coming + here).filter(((_, at)) => at < @now + 1m * job.minutes)
+}
+
+// Has a counter call if it's open and free, checks the answer, and returns who was called.
+fn Day.call(edit self, window: Window) -> Person? {
+  jobs = try @open.get(window)
+  if @serving.has(window) { return none }
+  callable = @line.filter(each => jobs.has(each.job) and (each.back_at else @now) <= @now)
+  due = callable.filter(each => each.at is some(at) and at <= @now)
+
+  next = call_next(edit @state, window.name, @now)
+  expect (next is :nobody) == callable.is_empty()
+  person = match next {
+    :called(number) => callable.first_where(each => each.number == number)
+    :held(_) | :nobody => none
+  }
+
+  expect (next is :called(_)) == (person is not none)
+  if not due.is_empty() {
+    expect person == due.min_by(each => (each.at else @now, each.number))
+  } else {
+    @check_gaps(window, jobs, callable, person)
+  }
+
+  called = try person
+  @line.retain(each => each.number != called.number)
+  until = @now + 1m * called.job.minutes
+  @serving[window] = Serving { person: Person { ..called, calls: called.calls + 1 }, until }
+  called
+}
+
+fn Day.check_gaps(self, window: Window, jobs: [Job], callable: [Person], person: Person?) {
+  // A walk-in is only passed over for an appointment that this counter could be needed for.
+  for other in callable.filter(each => each.at is none) {
+    if person is some(called) and called.at is none and called.number <= other.number { continue }
+    expect person?.job != other.job or person?.at is not none
+    expect @appointments_during(other.job).any(((job, _)) => jobs.has(job))
+  }
+
+  // Each appointment that a walk-in runs into has another counter that will be free for it.
+  called = person else return
+  if called.at is not none { return }
+  for (job, at) in @appointments_during(called.job) {
+    if not jobs.has(job) { continue }
+    expect @open.any((other, handled) => {
+      other != window and handled.has(job) and (@serving.get(other)?.until else @now) <= at
+    })
+  }
+}
+
+fn day_after(steps: [Step]) -> Day {
+  var day = Day.new()
+  for step in steps { day.take_step(step) }
+  day
+}
+
+type Steps = List<Step> where it.size <= 60
+
+test "every call keeps the rules" (first: Steps, second: Steps, third: Steps) {
+  _ = day_after(first + second + third)
+}
+
+test "if everyone does as expected, every estimate and place comes true" (
+  first: Steps,
+  second: Steps,
+) {
+  var day = day_after(first + second), actual = Map<Int, Prospect>(), places = Map<Job, Int>()
+  start = day.now
+  told = forecast.prospects(day.state, start)
+  expect told.keys().sorted() == day.line.map(each => each.number).sorted()
+
+  // Those who are late aren't expected. Of the counters, those with the fewest errands ask first.
+  day.bookings.retain(each => each.at > start)
+  windows = day.open.keys().sorted_by(window => (Set.of(day.open[window]).size, Int(window)))
+  while day.now <= start + 24h
+      and actual.size < told.count((_, each) => each.wait_seconds is not none) {
+    while day.bookings.find_where(each => each.at == day.now) is some(i) {
+      day.arrive(day.bookings.remove(i))
+    }
+
+    for _ in windows {
+      for window in windows {
+        person = day.call(window) else continue
+        if not told.has(person.number) { continue }
+        places.increment(person.job)
+        actual[person.number] = Prospect {
+          place: places[person.job],
+          wait_seconds: (day.now - start).seconds(),
+        }
+      }
+    }
+
+    day.tick()
+  }
+
+  for number, prospect in told {
+    expect actual.get(number) == if prospect.wait_seconds is none { none } else { some(prospect) }
+  }
+
+  // Nobody is left without an estimate while a counter handles their errand.
+  for person in day.line.filter(each => told.has(each.number)) {
+    expect not day.open.any((_, jobs) => jobs.has(person.job))
+  }
+}
