@@ -1,5 +1,6 @@
 // Plays generated days at a small center, and holds every call to the rules as SPEC.md and NOTES.md
 // word them. The `Day` keeps its own books, and asks the real code only what it decided.
+import random
 import ./errand { Errand }
 
 table Job | minutes: Int {
@@ -181,17 +182,39 @@ fn day_after(steps: [Step]) -> Day {
   day
 }
 
-type Steps = List<Step> where it.size <= 60
+// Generated lists of steps seldom get several counters, bookings and misses going at once.
+fn busy_steps(seed: u32) -> List<Step> {
+  var rng = random.new(seed), steps = List<Step>()
+  for _ in 0..rng.below(100) {
+    (job, other, window) = (Job.all[rng.below(3)], Job.all[rng.below(3)], Window.all[rng.below(3)])
+    steps.push(match rng.below(12) {
+      0 | 1 => :walk_in(job)
+      2 | 3 => :book(job, rng.below(21))
+      4 => :check_in(rng.below(4))
+      5 => :open(window, job, other)
+      6..=8 => :call(window)
+      9 => :miss(window)
+      else => :pass(rng.below(4))
+    })
+  }
 
-test "every call keeps the rules" (first: Steps, second: Steps, third: Steps) {
-  _ = day_after(first + second + third)
+  steps
 }
 
-test "if everyone does as expected, every estimate and place comes true" (
-  first: Steps,
-  second: Steps,
-) {
-  var day = day_after(first + second), actual = Map<Int, Prospect>(), places = Map<Job, Int>()
+type Steps = List<Step> where it.size <= 60
+
+test "every call keeps the rules" (steps: Steps, seed: u32) {
+  _ = day_after(steps)
+  _ = day_after(busy_steps(seed) + steps)
+}
+
+test "if everyone does as expected, every estimate and place comes true" (steps: Steps, seed: u32) {
+  check_forecast(day_after(steps))
+  check_forecast(day_after(steps + busy_steps(seed)))
+}
+
+fn check_forecast(take before: Day) {
+  var day = before, actual = Map<Int, Prospect>(), places = Map<Job, Int>()
   start = day.now
   told = forecast.prospects(day.state, start)
   expect told.keys().sorted() == day.line.map(each => each.number).sorted()
