@@ -34,7 +34,9 @@
   by trying every arrangement. A service that has run over is expected to end in a minute.
 - A booking keeps a counter whether or not its holder has checked in, but only until its time.
 - An estimate supposes that the open counters stay open, everyone answers their call, and every
-  booking's holder comes just on time. There's none if that wouldn't reach the ticket in 24 hours.
+  booking's holder comes just on time. A clerk who is told to hold is supposed to ask again at that
+  time, or when someone becomes due or is back for a second call. There's no estimate if all that
+  wouldn't reach the ticket in 24 hours.
 - Reports compare the estimate that was given at the kiosk with the time from then until the first
   call. So an appointment's wait includes the time that its holder came early.
 - Nothing ends with the day. Numbers go on rising, and tickets and counters stay open until someone

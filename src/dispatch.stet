@@ -10,7 +10,7 @@ pub fn decide(floor: Floor, desk: Size, now: Moment) -> Decision {
   require desk < floor.desks.size
 
   first = choose(floor, desk, now, none) else return :nobody
-  if floor.line[first].appointment is some(at) and at <= now { return :call(first) }
+  if floor.line[first].is_due(now) { return :call(first) }
   needed = first_need(floor, desk, now) else return :call(first)
   :call(choose(floor, desk, now, needed) else return :hold(needed.at))
 }

@@ -19,6 +19,8 @@ pub type ErrandIndex = Int where 0 <= it < 100
 // has yet.
 pub data Customer { number: Int, errand: ErrandIndex, appointment: Moment?, not_before: Moment? }
 
+pub fn Customer.is_due(self, now: Moment) -> Bool { @appointment is some(at) and at <= now }
+
 // An open counter, and when it's expected to be free.
 pub data Desk { name: Text, handles: [Bool; 100], free_at: Moment }
 

@@ -1,6 +1,6 @@
 // Estimates waits by playing the queue forward, with the same decisions that clerks are given.
 import ./dispatch
-import ./floor { Customer, Floor }
+import ./floor { Customer, ErrandIndex, Floor }
 import ./state { State }
 
 const horizon = 24h
@@ -40,35 +40,64 @@ type Planned = (Customer, Moment?)
 
 // Has each counter call as soon as it can, until every ticket that can be called has been. Everyone
 // answers, and takes the expected time. Returns the calls, and leaves the rest in the line.
+//
+// A counter that gets nobody rests until its hold ends or there's news for it. Asking every idle
+// counter at every event would take seconds on a full day.
 fn play(edit played: Floor, start: Moment, last_number: Int) -> List<Planned> {
+  end = start + horizon
   var calls = List<Planned>(), now = start
+  var asks_at = played.desks.map(desk => desk.free_at)
   var tickets_left = played.line.count(customer => {
     customer.number <= last_number and played.desks.any(desk => desk.handles[customer.errand])
   })
 
-  while tickets_left > 0 and now <= start + horizon {
-    calls_before = calls.size
+  while tickets_left > 0 and now <= end {
+    var news = errands_with_news(played.line, now)
     for desk in 0..played.desks.size {
       if played.desks[desk].free_at > now { continue }
-      :call(position) = dispatch.decide(played, desk, now) else continue
-      customer = played.line.remove(position)
-      played.desks[desk].free_at = now + played.takes[customer.errand]
-      calls.push((customer, now))
-      if customer.number <= last_number { tickets_left -= 1 }
+      if asks_at[desk] > now and not news.any(errand => played.desks[desk].handles[errand]) {
+        continue
+      }
+
+      asks_at[desk] = match dispatch.decide(played, desk, now) {
+        :call(position) => {
+          customer = played.line.remove(position)
+          calls.push((customer, now))
+          if customer.number <= last_number { tickets_left -= 1 }
+          news = errands_with_news(played.line, now)
+          played.desks[desk].free_at = now + played.takes[customer.errand]
+          played.desks[desk].free_at
+        }
+        :hold(until) => until
+        :nobody => end + 1s
+      }
     }
 
-    // One counter's call can release another that was being kept, so they all ask again.
-    if calls.size == calls_before { now = next_event(played, now) else break }
+    now = next_event(played.line, asks_at, now) else break
   }
 
   calls
 }
 
-// The next time that a counter comes free, or a customer becomes due or can be called.
-fn next_event(played: Floor, now: Moment) -> Moment? {
+// The errands for which someone is due, or has just become free to be called.
+fn errands_with_news(line: [Customer], now: Moment) -> List<ErrandIndex> {
+  var news = List<ErrandIndex>(), is_listed = [false; 100]
+  for customer in line {
+    if is_listed[customer.errand] { continue }
+    if customer.is_due(now) or customer.not_before == now {
+      is_listed[customer.errand] = true
+      news.push(customer.errand)
+    }
+  }
+
+  news
+}
+
+// The next time that a counter asks, or a customer becomes due or can be called.
+fn next_event(line: [Customer], asks_at: [Moment], now: Moment) -> Moment? {
   var next: Moment? = none
-  for desk in played.desks { next = sooner(next, desk.free_at, now) }
-  for customer in played.line {
+  for at in asks_at { next = sooner(next, at, now) }
+  for customer in line {
     if customer.appointment is some(at) { next = sooner(next, at, now) }
     if customer.not_before is some(at) { next = sooner(next, at, now) }
   }

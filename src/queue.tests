@@ -37,6 +37,7 @@ data Day {
   line: List<Person> = [],
   open: Map<Window, List<Job>> = Map(),
   serving: Map<Window, Serving> = Map(),
+  held_until: Map<Window, Moment> = Map(),
 }
 
 // Begins with two counters that share an errand, so that a few steps reach the hard cases.
@@ -138,6 +139,7 @@ fn Day.call(edit self, window: Window) -> Person? {
 
   next = call_next(edit @state, window.name, @now)
   expect (next is :nobody) == callable.is_empty()
+  @held_until[window] = if next is :held(until) { until } else { @now }
   person = match next {
     :called(number) => callable.first_where(each => each.number == number)
     :held(_) | :nobody => none
@@ -213,6 +215,14 @@ test "if everyone does as expected, every estimate and place comes true" (steps:
   check_forecast(day_after(steps + busy_steps(seed)))
 }
 
+// A clerk who is told to hold waits until then, unless someone for them is due or has just come
+// back.
+fn Day.is_resting(self, window: Window) -> Bool {
+  theirs = @line.filter(each => @open[window].has(each.job))
+  @now < (@held_until.get(window) else @now)
+    and not theirs.any(each => each.back_at == @now or (each.at is some(at) and at <= @now))
+}
+
 fn check_forecast(take before: Day) {
   var day = before, actual = Map<Int, Prospect>(), places = Map<Job, Int>()
   start = day.now
@@ -221,6 +231,7 @@ fn check_forecast(take before: Day) {
 
   // Those who are late aren't expected. Of the counters, those with the fewest errands ask first.
   day.bookings.retain(each => each.at > start)
+  day.held_until = Map()
   windows = day.open.keys().sorted_by(window => (Set.of(day.open[window]).size, Int(window)))
   while day.now <= start + 24h
       and actual.size < told.count((_, each) => each.wait_seconds is not none) {
@@ -228,15 +239,14 @@ fn check_forecast(take before: Day) {
       day.arrive(day.bookings.remove(i))
     }
 
-    for _ in windows {
-      for window in windows {
-        person = day.call(window) else continue
-        if not told.has(person.number) { continue }
-        places.increment(person.job)
-        actual[person.number] = Prospect {
-          place: places[person.job],
-          wait_seconds: (day.now - start).seconds(),
-        }
+    for window in windows {
+      if day.is_resting(window) { continue }
+      person = day.call(window) else continue
+      if not told.has(person.number) { continue }
+      places.increment(person.job)
+      actual[person.number] = Prospect {
+        place: places[person.job],
+        wait_seconds: (day.now - start).seconds(),
       }
     }
 
