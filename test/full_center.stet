@@ -1,0 +1,105 @@
+// Fills the built server to its limits, tries the costly routes, and then kills it and checks that
+// the line is still there. It's given the program's path in PROGRAM, and its address in URL.
+import exec
+import json
+import settings
+import web
+
+const password = "a long password"
+const errands = 100
+const counters = 50
+
+fn start() -> exec.Child {
+  program = settings.program("PROGRAM") else panic("PROGRAM isn't set")
+  options = exec.Start {
+    output: :pipe,
+    error: :inherit,
+    overrides: exec.any_environment(),
+    settings: [
+      exec.EnvVar { name: "ADMIN_NAME", value: "admin" },
+      exec.EnvVar { name: "ADMIN_PASSWORD", value: password },
+    ],
+  }
+
+  :started(server) = exec.start(program, options) else panic("the server didn't start")
+  if Exec.stream(server, :output)?.next() is none { panic("the server didn't start") }
+  server
+}
+
+fn send(api: web.Client, method: Str, path: Url, body: Str, status: Int) -> json.Doc {
+  request = web.Request { method, body: :bytes("application/json", body.bytes) }
+  :response(response) = api.send(path, request) else panic("a request got no response")
+  if response.status != status { panic("a request got {response.status}, and not {status}") }
+  json.parse(response.body)
+}
+
+fn book(api: web.Client, at: Moment, status: Int = 201) -> json.Doc {
+  booking = json.object().put("errand", "e1").put("at", "{at}").put("name", "n".repeat(200))
+  send(api, "POST", "/appointments", booking.finish(), status)
+}
+
+fn check_in(api: web.Client, booked: json.Doc, status: Int) {
+  _ = send(api, "POST", "/appointments/{booked.at("id").text()}/check-in", "", status)
+}
+
+// The numbers of the tickets on the board, in order of number.
+fn numbers_in_line(api: web.Client) -> List<Int> {
+  var numbers = List<Int>()
+  board = send(api, "GET", "/board", "", 200)
+  for ticket in board.at("waiting").items() { numbers.push(ticket.at("number").int()) }
+  numbers.sorted()
+}
+
+// The slowest shape that we know for a forecast. The walk-ins' errand takes four hours, and every
+// three hours there's a booking for each counter, so all of them are kept waiting all day.
+fn fill(api: web.Client) {
+  slugs = List.filled_by(errands, i => "e{i}")
+  for i, slug in slugs {
+    errand = json.object().put("name", slug).put("minutes", if i == 0 { 240 } else { 1 })
+    _ = send(api, "PUT", "/errands/{slug}", errand.finish(), 200)
+  }
+
+  for _ in 0..999 { _ = send(api, "POST", "/tickets", `{"errand":"e0"}`, 201) }
+  now = Clock.now()
+  for burst in 1..=8 {
+    for _ in 0..counters { _ = book(api, now + 3h * burst) }
+  }
+
+  for i in 0..590 { _ = book(api, now + 2m * (i + 1)) }
+  for i in 0..counters {
+    _ = send(api, "PUT", "/counters/{i}", json.object().put("errands", slugs).finish(), 200)
+  }
+}
+
+fn main() {
+  url = settings.url("URL") else panic("URL isn't set")
+  var api = web.Client { site: web.site(url) }, server = start()
+  login = json.object().put("name", "admin").put("password", password).finish()
+  api.auth =
+    web.bearer_from_secret(copy send(api, "POST", "/login", login, 200).at("token").text(), url)
+  fill(api)
+
+  // The last walk-in gets in, the next doesn't, and an appointment still can.
+  _ = send(api, "POST", "/tickets", `{"errand":"e0"}`, 201)
+  _ = send(api, "POST", "/tickets", `{"errand":"e0"}`, 409)
+  check_in(api, book(api, Clock.now() + 1m), 201)
+  if send(api, "POST", "/counters/0/call", "", 200).at("ticket").at("number").int() != 1001 {
+    panic("a walk-in was called, though none fits")
+  }
+
+  far_day = (Clock.now() + 240h).round_down(24h)
+  for i in 0..1000 { _ = book(api, far_day + 1m * i) }
+  _ = book(api, far_day + 23h, 409)
+  _ = send(api, "GET", "/appointments?limit=500", "", 200)
+  _ = send(api, "GET", "/reports/tickets?limit=500", "", 200)
+  _ = send(api, "GET", "/reports/waits", "", 200)
+
+  _ = exec.stop(server, :kill, 0s)
+  server = start()
+  if numbers_in_line(api) != List.filled_by(1000, i => i + 1) { panic("a ticket is lost") }
+  if send(api, "POST", "/queue/clear", "", 200).at("turned_away").int() != 1000 {
+    panic("the queue wasn't cleared")
+  }
+
+  if exec.stop(server, :term, 10s) is not :exited(0) { panic("the server didn't stop cleanly") }
+}
