@@ -9,19 +9,69 @@ pub type Decision = call(Size) | hold(Moment) | nobody
 pub fn decide(floor: Floor, desk: Size, now: Moment) -> Decision {
   require desk < floor.desks.size
 
+  // Only someone whom this counter can call is called, and it's told "nobody" only if that's true.
+  claim if result is :call(called) {
+    called < floor.line.size and can_call(floor, desk, now, floor.line[called])
+  }
+
+  claim (result is :nobody) == not any each in floor.line { can_call(floor, desk, now, each) }
+
+  // If an appointment is due, one is called, and none that's due was for an earlier time.
+  claim every each in floor.line {
+    if can_call(floor, desk, now, each) and each.appointment is some(due) and due <= now {
+      result is :call(called) and floor.line[called].appointment is some(at) and at <= due
+    }
+  }
+
+  // No walk-in is called ahead of an earlier one for the same errand, who could be called instead.
+  claim if result is :call(called) and floor.line[called].appointment is none {
+    every each in floor.line {
+      if each.appointment is none
+          and each.errand == floor.line[called].errand
+          and can_call(floor, desk, now, each) {
+        floor.line[called].number <= each.number
+      }
+    }
+  }
+
+  // A counter is only kept idle for an appointment that it handles, and never from a walk-in who
+  // would be done by then.
+  claim if result is :hold(until) {
+    any each in floor.line {
+      each.appointment == until and floor.desks[desk].handles[each.errand]
+    }
+  }
+
+  claim if result is :hold(until) {
+    every each in floor.line {
+      if can_call(floor, desk, now, each) { now + floor.takes[each.errand] > until }
+    }
+  }
+
   first = choose(floor, desk, now, none) else return :nobody
   if floor.line[first].is_due(now) { return :call(first) }
   needed = first_need(floor, desk, now) else return :call(first)
   :call(choose(floor, desk, now, needed) else return :hold(needed.at))
 }
 
-// An appointment that no other counter can take on time.
-data Need { number: Int, at: Moment }
+spec fn can_call(floor: Floor, desk: Size, now: Moment, customer: Customer) -> Bool {
+  desk < floor.desks.size
+    and floor.desks[desk].handles[customer.errand]
+    and not (customer.not_before is some(from) and from > now)
+}
+
+// An appointment that no other counter can take on time, and its position in the line.
+data Need { position: Size, at: Moment }
 
 // Hands the coming appointments to the other counters, in order of time, and returns the first that
 // is left for this one. It looks only as far as this counter's longest errand would reach.
 fn first_need(floor: Floor, desk: Size, now: Moment) -> Need? {
   require desk < floor.desks.size
+  claim if result is some(need) {
+    need.position < floor.line.size
+      and floor.line[need.position].appointment == need.at
+      and floor.desks[desk].handles[floor.line[need.position].errand]
+  }
 
   handles = floor.desks[desk].handles
   var reach = now
@@ -30,14 +80,14 @@ fn first_need(floor: Floor, desk: Size, now: Moment) -> Need? {
   }
 
   var free_at = floor.desks.map(each => each.free_at)
-  for customer in floor.line {
+  for position, customer in floor.line {
     at = customer.appointment else break
     if at >= reach { break }
 
     start = max(at, now)
     other = stand_in(floor, free_at, desk, customer, start)
     is_covered = other is some(found) and free_at[found] <= start
-    if handles[customer.errand] and not is_covered { return Need { number: customer.number, at } }
+    if handles[customer.errand] and not is_covered { return Need { position, at } }
     if other is some(found) {
       free_at[found] = max(free_at[found], start) + floor.takes[customer.errand]
     }
@@ -82,23 +132,52 @@ pub fn turn(customer: Customer, now: Moment) -> Turn {
 
 // Whether the customer would be done in time. Everyone with the same errand takes as long, so a
 // walk-in who doesn't fit can't be overtaken by a later one for that errand.
-fn fits(floor: Floor, customer: Customer, now: Moment, needed: Need) -> Bool {
-  customer.number == needed.number or now + floor.takes[customer.errand] <= needed.at
+fn fits(floor: Floor, position: Size, now: Moment, needed: Need) -> Bool {
+  require position < floor.line.size
+
+  position == needed.position or now + floor.takes[floor.line[position].errand] <= needed.at
 }
 
 // Returns the position of the customer with the lowest turn, of those whom this desk can call now.
 fn choose(floor: Floor, desk: Size, now: Moment, needed: Need?) -> Size? {
   require desk < floor.desks.size
+  claim is_first(floor, desk, now, needed, floor.line.size, result)
 
   var best: (Turn, Size)? = none
   for position, customer in floor.line {
+    invariant is_first(floor, desk, now, needed, position, best?.1)
+    invariant if best is some((leading, at)) { leading == turn(floor.line[at], now) }
+
     if not floor.desks[desk].handles[customer.errand] { continue }
     if customer.not_before is some(from) and now < from { continue }
-    if needed is some(need) and not fits(floor, customer, now, need) { continue }
+    if needed is some(need) and not fits(floor, position, now, need) { continue }
     theirs = turn(customer, now)
     if best is some((leading, _)) and leading <= theirs { continue }
     best = (theirs, position)
   }
 
   best?.1
+}
+
+spec fn is_candidate(floor: Floor, desk: Size, now: Moment, needed: Need?, position: Size) -> Bool {
+  position < floor.line.size
+    and can_call(floor, desk, now, floor.line[position])
+    and (if needed is some(need) { fits(floor, position, now, need) })
+}
+
+// Whether `chosen` has the lowest turn of the candidates among the first `count` customers.
+spec fn is_first(
+  floor: Floor,
+  desk: Size,
+  now: Moment,
+  needed: Need?,
+  count: Size,
+  chosen: Size?,
+) -> Bool {
+  (if chosen is some(at) { is_candidate(floor, desk, now, needed, at) })
+    and every other in 0..count {
+      if is_candidate(floor, desk, now, needed, other) {
+        chosen is some(at) and turn(floor.line[at], now) <= turn(floor.line[other], now)
+      }
+    }
 }
