@@ -34,6 +34,20 @@ pub fn decide(floor: Floor, desk: Size, now: Moment) -> Decision {
     }
   }
 
+  // If a walk-in would still be at this counter when an appointment that it handles begins, another
+  // counter that handles it is expected to be free by then.
+  claim if floor.is_in_order()
+      and result is :call(called)
+      and floor.line[called].appointment is none {
+    is_covered_until(
+      floor,
+      desk,
+      now,
+      floor.line.size,
+      now + floor.takes[floor.line[called].errand],
+    )
+  }
+
   // A counter is only kept idle for an appointment that it handles, and never from a walk-in who
   // would be done by then.
   claim if result is :hold(until) {
@@ -60,6 +74,22 @@ spec fn can_call(floor: Floor, desk: Size, now: Moment, customer: Customer) -> B
     and not (customer.not_before is some(from) and from > now)
 }
 
+// Whether each appointment before `end` that this counter handles, among the first `count`
+// customers, has another counter that's free in time.
+spec fn is_covered_until(floor: Floor, desk: Size, now: Moment, count: Size, end: Moment) -> Bool {
+  every position, each in floor.line {
+    if position < count
+        and desk < floor.desks.size
+        and floor.desks[desk].handles[each.errand]
+        and each.appointment is some(at)
+        and at < end {
+      any other, spare in floor.desks {
+        other != desk and spare.handles[each.errand] and spare.free_at <= max(at, now)
+      }
+    }
+  }
+}
+
 // An appointment that no other counter can take on time, and its position in the line.
 data Need { position: Size, at: Moment }
 
@@ -73,14 +103,18 @@ fn first_need(floor: Floor, desk: Size, now: Moment) -> Need? {
       and floor.desks[desk].handles[floor.line[need.position].errand]
   }
 
-  handles = floor.desks[desk].handles
-  var reach = now
-  for errand, takes in floor.takes {
-    if handles[errand] { reach = max(reach, now + takes) }
+  claim if floor.is_in_order() {
+    is_covered_until(floor, desk, now, floor.line.size, result?.at else reach_of(floor, desk, now))
   }
 
+  handles = floor.desks[desk].handles
+  reach = reach_of(floor, desk, now)
   var free_at = floor.desks.map(each => each.free_at)
   for position, customer in floor.line {
+    invariant free_at.size == floor.desks.size
+    invariant every i, each in floor.desks { each.free_at <= free_at[i] }
+    invariant is_covered_until(floor, desk, now, position, reach)
+
     at = customer.appointment else break
     if at >= reach { break }
 
@@ -96,6 +130,21 @@ fn first_need(floor: Floor, desk: Size, now: Moment) -> Need? {
   none
 }
 
+// When this counter's longest errand would end, if it began now.
+fn reach_of(floor: Floor, desk: Size, now: Moment) -> Moment {
+  require desk < floor.desks.size
+  claim every errand, takes in floor.takes {
+    if floor.desks[desk].handles[errand] { now + takes <= result }
+  }
+
+  var reach = now
+  for errand, takes in floor.takes {
+    if floor.desks[desk].handles[errand] { reach = max(reach, now + takes) }
+  }
+
+  reach
+}
+
 // Of the counters other than `desk` that handle this customer, returns the first that's free by
 // `start`, or else the one that's free soonest.
 fn stand_in(
@@ -106,6 +155,9 @@ fn stand_in(
   start: Moment,
 ) -> Size? {
   require free_at.size == floor.desks.size
+  claim if result is some(found) {
+    found < floor.desks.size and found != desk and floor.desks[found].handles[customer.errand]
+  }
 
   var soonest: Size? = none
   for other, each in floor.desks {

@@ -14,6 +14,8 @@ const overrun = 1m
 // An errand's position among the center's errands. Forecasts compare a great many of these.
 pub type ErrandIndex = Int where 0 <= it < 100
 
+pub type ServiceTime = Duration where it >= 0s
+
 // Someone who is yet to be called. `not_before` holds back a second call, or the holder of a
 // booking who hasn't checked in. Those are expected just on time, and have numbers that no ticket
 // has yet.
@@ -26,11 +28,23 @@ pub data Desk { name: Text, handles: [Bool; 100], free_at: Moment }
 
 // `line` begins with the appointments, in order of time. `desks` begins with those that handle the
 // fewest errands, so that a plan uses them first. `takes` is each errand's expected time.
-pub data Floor { line: List<Customer>, desks: List<Desk>, takes: [Duration; 100] }
+pub data Floor { line: List<Customer>, desks: List<Desk>, takes: [ServiceTime; 100] }
+
+pub spec fn Floor.is_in_order(self) -> Bool {
+  every later in 0..@line.size {
+    every earlier in 0..later {
+      if @line[later].appointment is some(at) {
+        @line[earlier].appointment is some(before) and before <= at
+      }
+    }
+  }
+}
 
 // The floor as it is now, with the bookings that matter to any call up to `until`.
 pub fn Floor.of(state: State, now: Moment, until: Moment) -> Floor {
-  var errands = Map<Text, ErrandIndex>(), takes = [0s; 100]
+  claim result.is_in_order()
+
+  var errands = Map<Text, ErrandIndex>(), takes: [ServiceTime; 100] = [0s; 100]
   for index, (slug, errand) in state.errands.all().to_list() {
     errands[slug] = index
     takes[index] = Duration.from_seconds(errand.expected_seconds())
