@@ -24,6 +24,8 @@ pub fn Errand.learn(edit self, took: Duration) {
 // The mean of the recent times, without the shortest and the longest quarter, so that one odd
 // customer doesn't move everyone's estimate.
 pub fn Errand.expected_seconds(self) -> Int {
+  claim 1 <= result <= 240 * 60
+
   times = @recent.sorted()
   quarter = times.size / 4
   middle = times[quarter..times.size - quarter]

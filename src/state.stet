@@ -95,7 +95,9 @@ pub State is saved_state.Stored {
         is_now is not none and (was is not none or before.last_number < number <= last_number)
       })
 
-    tx.guard_rule("tickets are numbered in order, and never removed", numbered_in_order)
+    kept_numbered_in_order =
+      tx.keeps_rule("tickets are numbered in order, and never removed", numbered_in_order)
+    proved require kept_numbered_in_order
 
     in_steps = tickets.all_changes(before.tickets, (_, was, is_now) => match (was, is_now) {
       (some(earlier), some(later)) => ticket.is_step(earlier.status, later.status)
@@ -103,10 +105,11 @@ pub State is saved_state.Stored {
       (_, none) => true
     })
 
-    tx.guard_rule("someone who misses a call gets exactly one more", in_steps)
+    kept_in_steps = tx.keeps_rule("someone who misses a call gets exactly one more", in_steps)
+    proved require kept_in_steps
 
     // Apart from its status, a ticket only ever gains its wait, at the first call.
-    kept_as_issued = tickets.all_changes(before.tickets, (_, was, is_now) => {
+    as_issued = tickets.all_changes(before.tickets, (_, was, is_now) => {
       (some(earlier), some(later)) = (was, is_now) else return true
       waited_seconds = if earlier.status is :waiting {
         later.waited_seconds
@@ -117,7 +120,8 @@ pub State is saved_state.Stored {
       later == Ticket { ..earlier, status: later.status, waited_seconds }
     })
 
-    tx.guard_rule("a ticket's estimate and wait are never rewritten", kept_as_issued)
+    kept_as_issued = tx.keeps_rule("a ticket's estimate and wait are never rewritten", as_issued)
+    proved require kept_as_issued
 
     guard_calls(before, after, edit tx)
   }

@@ -59,3 +59,15 @@ pub fn Ticket.miss(edit self, now: Moment) {
 
   @status = if @status is :first_call(_) { :missed_once(now) } else { :closed(:no_show) }
 }
+
+// Taken together, the steps give exactly two calls to someone who never answers. This is worded
+// from their side, so that a slip in the table can't hide.
+pub proof fn a_miss_earns_one_more_call(from: Status, to: Status) {
+  require is_step(from, to)
+
+  claim if to is :closed(:no_show) { from is :second_call(_) }
+  claim if from is :first_call(_) { to is :missed_once(_) | :closed(:served) }
+  claim if from is :missed_once(_) { to is :second_call(_) | :closed(:left) }
+  claim if from is :second_call(_) { to is :closed(_) }
+  claim from is not :closed(_)
+}
