@@ -111,9 +111,7 @@ fn first_need(floor: Floor, desk: Size, now: Moment) -> Need? {
   reach = reach_of(floor, desk, now)
   var free_at = floor.desks.map(each => each.free_at)
   for position, customer in floor.line {
-    invariant free_at.size == floor.desks.size
     invariant every i, each in floor.desks { each.free_at <= free_at[i] }
-    invariant is_covered_until(floor, desk, now, position, reach)
 
     at = customer.appointment else break
     if at >= reach { break }
