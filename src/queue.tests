@@ -262,3 +262,20 @@ fn check_forecast(take before: Day) {
     expect not day.open.any((_, jobs) => jobs.has(person.job))
   }
 }
+
+test "check-in goes on when the line is closed to walk-ins, until it has 2,000" {
+  var day = Day { state: State { last_number: 1999 } }
+  day.state.errands.put("short", Errand("short", 2))
+  for number in 1..=1999 {
+    day.state.tickets.put(number, Ticket { id: "t{number}", errand: "short", issued_at: day.now })
+  }
+
+  for id in ["a", "b"] {
+    book(edit day.state, id, Appointment { errand: "short", at: day.now, name: "Lee" }, day.now)
+  }
+
+  expect walk_in(edit day.state, "w", "short", day.now) fails error.Error { status: 409, .. }
+  expect check_in(edit day.state, "a", "ta", day.now)
+    == (2000, Prospect { place: 1, wait_seconds: none })
+  expect check_in(edit day.state, "b", "tb", day.now) fails error.Error { status: 409, .. }
+}
