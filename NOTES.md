@@ -23,9 +23,9 @@
   any counter that handles their errand.
 - A booking isn't refused because others are at the same time, since nobody knows yet which counters
   will be open. Those who are due together are called in the order that they checked in.
-- Someone who checks in early is called early by a counter that has no walk-in to take, if it's being
-  kept for them or they fit its gap. If they miss that call, the second waits for their time. A due
-  appointment's second call comes at once.
+- Someone who checks in early is called early by a counter that has no walk-in to take, if it's
+  being kept for them or they fit its gap. If they miss that call, the second waits for their time.
+  A due appointment's second call comes at once.
 - An errand's expected time is the mean of its last 12 services, from call to finish, without the
   shortest and longest quarter. The manager's `minutes` counts as the first, and changing it forgets
   the rest. A service of under a second or over four hours is ignored.
@@ -40,7 +40,9 @@
 - Reports compare the estimate that was given at the kiosk with the time from then until the first
   call. So an appointment's wait includes the time that its holder came early.
 - Nothing ends with the day. Numbers go on rising, and tickets and counters stay open until someone
-  closes them. Clearing the queue spares those who are owed a second call.
+  closes them. Clearing the queue turns away checked-in appointments too, but spares those who are
+  owed a second call.
 - Removing a clerk closes their free counters. A manager has to finish and close a busy one.
 - An errand can't be withdrawn while a counter, an open ticket or a booking that can still be used
   has it. Withdrawing it deletes its lapsed bookings, and leaves its tickets in the reports.
+- A forgotten password can't be reset. Someone of a higher role removes the account and adds it again.
