@@ -1,0 +1,58 @@
+// People who check in before their time.
+import json
+import server/scenarios { Reply, anonymous }
+import ./steps { Center, book, called, check_in, look_up, open, take_ticket, with_center }
+
+with scenarios
+
+// Ann has counter 1, and Bo has counter 2.
+fn with_two_counters(errands: List<Text>, scene: fn(Center)) {
+  with_center(center => {
+    _ = open(center.ann, "1", errands)
+    _ = open(center.bo, "2", errands)
+    scene(center)
+  })
+}
+
+// Checks what a new ticket says, and that looking it up, the board and the report all agree.
+fn check_issued(center: Center, ticket: Reply, number: Int, place: Int, wait: Int) {
+  for shown in [ticket, look_up(ticket)] {
+    expect shown.int_at("number") == number and shown.int_at("place") == place
+    expect shown.int_at("estimated_wait_seconds") == wait
+  }
+
+  row = json.object().put("number", number).put("errand", "passport").put("place", place)
+  expect anonymous().get("/board").contains(row.put("estimated_wait_seconds", wait).finish())
+  report = center.manager.get("/reports/tickets")
+  expect report.int_at("tickets.{number - 1}.estimated_seconds") == wait
+}
+
+test "an early holder at an idle center has no wait" {
+  with_two_counters(["passport"], center => {
+    ticket = check_in(center.kiosk, book(center.ann, "passport", 5m))
+    check_issued(center, ticket, number: 1, place: 1, wait: 0)
+    expect called(center.ann, "1") == 1
+    expect center.manager.get("/reports/tickets").int_at("tickets.0.actual_seconds") == 0
+  })
+}
+
+test "an early holder and a walk-in are each called to one of two counters" {
+  with_two_counters(["passport"], center => {
+    booked = book(center.ann, "passport", 5m)
+    expect take_ticket(center.kiosk, "passport").int_at("number") == 1
+    check_issued(center, check_in(center.kiosk, booked), number: 2, place: 2, wait: 0)
+    expect called(center.ann, "1") == 1
+    expect called(center.bo, "2") == 2
+  })
+}
+
+test "an early holder behind three walk-ins is told what a look-up says" {
+  with_two_counters(["passport"], center => {
+    booked = book(center.ann, "passport", 15m)
+    for number in 1..=3 {
+      expect take_ticket(center.kiosk, "passport").int_at("number") == number
+    }
+
+    check_issued(center, check_in(center.kiosk, booked), number: 4, place: 4, wait: 600)
+  })
+}
