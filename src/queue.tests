@@ -1,5 +1,6 @@
-// Plays generated days at a small center, and holds every call to the rules as SPEC.md and NOTES.md
-// word them. The `Day` keeps its own books, and asks the real code only what it decided.
+// Plays generated days at a small center, and holds every new ticket and every call to the rules as
+// SPEC.md and NOTES.md word them. The `Day` keeps its own books, and asks the real code only what
+// it decided.
 import random
 import ./errand { Errand }
 
@@ -61,7 +62,8 @@ fn Day.take_step(edit self, step: Step) {
   match step {
     :walk_in(job) => {
       id = @new_id()
-      (number, _) = walk_in(edit @state, id, job.name, @now)
+      (number, told) = walk_in(edit @state, id, job.name, @now)
+      @check_issued(number, told)
       @line.push(Person { number, job, at: none })
     }
     :book(job, minutes) => {
@@ -104,13 +106,20 @@ fn Day.take_step(edit self, step: Step) {
 
 fn Day.arrive(edit self, booking: Booking) {
   id = @new_id()
-  (number, _) = check_in(edit @state, booking.id, id, @now) catch e {
+  (number, told) = check_in(edit @state, booking.id, id, @now) catch e {
     expect e.status == 409 and @now > booking.at + 15m
     return
   }
 
   expect @now <= booking.at + 15m
+  @check_issued(number, told)
   @line.push(Person { number, job: booking.job, at: booking.at })
+}
+
+// A new ticket says what the board does once the change is complete, and that wait is saved.
+fn Day.check_issued(self, number: Int, told: Prospect) {
+  expect forecast.prospects(@state, @now).get(number) == told
+  expect @state.ticket(number).estimated_seconds == told.wait_seconds
 }
 
 fn Day.tick(edit self) {
