@@ -17,6 +17,7 @@
 5. A walk-in isn't called if they're expected to keep the counter from an appointment that needs it.
 6. The estimate that a manager sees is the one that I was given.
 7. A ticket that I've been handed is never lost, and nobody else gets its number.
+8. The place and wait on my new ticket are what I'd see if I looked it up that instant.
 
 ## Other rules
 - A walk-in who misses a call has two minutes to come back. They're then ahead of later tickets, at

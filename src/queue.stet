@@ -21,8 +21,8 @@ pub fn require_errand(state: State, errand: Str) {
 // A new ticket's number, and what its holder is told.
 pub type Issued = (Int, Prospect)
 
-// Puts a new ticket in line, and saves its estimate with it.
-fn issue(edit state: State, ticket: Ticket) -> Issued {
+// Puts a new ticket in line, and returns its number.
+fn join_line(edit state: State, take ticket: Ticket) -> Int {
   require_errand(state, ticket.errand)
   limit = if ticket.appointment is none { max_in_line_for_walk_ins } else { max_in_line }
   if state.tickets.all_by(it => it.in_line).count() >= limit {
@@ -30,8 +30,14 @@ fn issue(edit state: State, ticket: Ticket) -> Issued {
   }
 
   state.last_number += 1
-  number = state.last_number
-  state.tickets.insert(number, ticket)
+  state.tickets.insert(state.last_number, ticket)
+  state.last_number
+}
+
+// Saves a new ticket's estimate with it. This has to be the last thing that a change does, so that
+// the forecast sees the state that a look-up will.
+fn save_estimate(edit state: State, number: Int) -> Issued {
+  ticket = state.ticket(number)
   prospect =
     forecast.prospect(state, number, ticket.issued_at) else panic("a new ticket is in line")
   state.tickets.put(number, Ticket { ..ticket, estimated_seconds: prospect.wait_seconds })
@@ -39,7 +45,8 @@ fn issue(edit state: State, ticket: Ticket) -> Issued {
 }
 
 pub fn walk_in(edit state: State, id: Str, errand: Str, now: Moment) -> Issued {
-  issue(edit state, Ticket { id, errand, issued_at: now })
+  number = join_line(edit state, Ticket { id, errand, issued_at: now })
+  save_estimate(edit state, number)
 }
 
 pub fn book(edit state: State, id: Str, take booked: Appointment, now: Moment) {
@@ -80,9 +87,9 @@ pub fn check_in(edit state: State, appointment_id: Str, ticket_id: Str, now: Mom
   }
 
   ticket = Ticket { id: ticket_id, errand: booked.errand, appointment: booked.at, issued_at: now }
-  (number, prospect) = issue(edit state, ticket)
+  number = join_line(edit state, ticket)
   state.appointments.put(appointment_id, Appointment { ..booked, ticket: number })
-  (number, prospect)
+  save_estimate(edit state, number)
 }
 
 // The holder of the ticket with this id gives up their place.
