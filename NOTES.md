@@ -1,13 +1,7 @@
 # Notes
 
 ## Open questions
-- **Should a walk-in that fits no gap be called anyway in the end?** SPEC.md only says to fit
-  walk-ins into the gaps, so it isn't. If a lone counter is booked every 15 minutes, a 20-minute
-  errand waits until the bookings thin out, and its estimate says so.
-- **Does a due appointment stop a counter that can't serve it?** No. It goes ahead of every walk-in,
-  for any errand, at each counter that handles its errand. Other counters carry on.
-- **How late may someone be for an appointment?** SPEC.md doesn't say. They can check in from an
-  hour before until 15 minutes after. Later than that, they need a walk-in ticket.
+None.
 
 ## Rules that must always hold
 1. Nobody who walked in after me for the same errand gets their first call before I get mine.
@@ -20,6 +14,12 @@
 8. The place and wait on my new ticket are what I'd see if I looked it up that instant.
 
 ## Other rules
+- A walk-in who fits no gap keeps waiting. If a lone counter is booked every 15 minutes, a 20-minute
+  errand waits until the bookings thin out, and its estimate says so.
+- A due appointment goes ahead of every walk-in, for any errand, at each counter that handles its
+  errand. Other counters carry on.
+- Check-in runs from an hour before an appointment until 15 minutes after. Later than that, its
+  holder needs a walk-in ticket.
 - A walk-in who misses a call has two minutes to come back. They're then ahead of later tickets, at
   any counter that handles their errand.
 - A booking isn't refused because others are at the same time, since nobody knows yet which counters
