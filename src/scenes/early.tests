@@ -1,7 +1,10 @@
 // People who check in before their time.
 import json
-import server/scenarios { Reply, anonymous }
-import ./steps { Center, book, called, check_in, look_up, open, take_ticket, with_center }
+import server/scenarios { Reply, anonymous, move_clock }
+import ./steps {
+  Center, book, book_at, call, called, check_in, from_now, look_up, miss, open, take_ticket,
+  with_center,
+}
 
 with scenarios
 
@@ -54,5 +57,69 @@ test "an early holder behind three walk-ins is told what a look-up says" {
     }
 
     check_issued(center, check_in(center.kiosk, booked), number: 4, place: 4, wait: 600)
+  })
+}
+
+fn check_held(answer: Reply, needed_for: Reply) {
+  expect answer.json_at("ticket") == "null"
+    and answer.text_at("held_until") == needed_for.text_at("at")
+}
+
+test "of two counters that are kept for two bookings, one calls the holder who is here" {
+  with_two_counters(["passport"], center => {
+    booked = [5m, 8m].map(delay => book(center.ann, "passport", delay))
+    check_issued(center, check_in(center.kiosk, booked[0]), number: 1, place: 1, wait: 0)
+    expect called(center.ann, "1") == 1
+    check_issued(center, take_ticket(center.kiosk, "passport"), number: 2, place: 1, wait: 600)
+    check_held(call(center.bo, "2"), booked[1])
+  })
+}
+
+test "so it does if both bookings are for the same time, whichever holder is here" {
+  with_two_counters(["passport"], center => {
+    at = from_now(5m)
+    booked = [0, 1].map(_ => book_at(center.ann, "passport", at))
+    check_issued(center, check_in(center.kiosk, booked[each(0, 1)]), number: 1, place: 1, wait: 0)
+    expect called(center.ann, "1") == 1
+  })
+}
+
+test "an early holder doesn't get one of two counters that two earlier bookings need" {
+  with_two_counters(["passport"], center => {
+    booked = [5m, 6m, 8m].map(delay => book(center.ann, "passport", delay))
+    check_issued(center, check_in(center.kiosk, booked[2]), number: 1, place: 1, wait: 900)
+    check_held(call(center.ann, "1"), booked[1])
+    check_held(call(center.bo, "2"), booked[1])
+  })
+}
+
+test "an early holder doesn't get a lone counter that an earlier booking needs" {
+  with_center(center => {
+    _ = open(center.ann, "1", ["passport"])
+    booked = [5m, 8m].map(delay => book(center.ann, "passport", delay))
+    check_issued(center, check_in(center.kiosk, booked[1]), number: 1, place: 1, wait: 900)
+    check_held(call(center.ann, "1"), booked[0])
+  })
+}
+
+test "a walk-in who fits still goes first, and the other counter calls the early holder" {
+  with_two_counters(["passport", "stamp"], center => {
+    booked = [5m, 8m].map(delay => book(center.ann, "passport", delay))
+    expect take_ticket(center.kiosk, "stamp").int_at("number") == 1
+    check_issued(center, check_in(center.kiosk, booked[0]), number: 2, place: 1, wait: 0)
+    expect called(center.ann, "1") == 1
+    expect called(center.bo, "2") == 2
+  })
+}
+
+test "someone who missed an early call isn't called by a held counter before their time" {
+  with_two_counters(["passport"], center => {
+    booked = [5m, 8m].map(delay => book(center.ann, "passport", delay))
+    _ = check_in(center.kiosk, booked[0])
+    _ = take_ticket(center.kiosk, "passport")
+    expect miss(center.ann, "1", called(center.ann, "1")).int_at("number") == 1
+    check_held(call(center.ann, "1"), booked[1])
+    move_clock(5m)
+    expect called(center.ann, "1") == 1
   })
 }

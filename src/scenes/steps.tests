@@ -86,7 +86,11 @@ pub fn from_now(delay: Duration) -> Moment { Moment.from_ms(checkpoint().at) + d
 
 // Books an appointment for that long from now.
 pub fn book(clerk: TestClient, errand: Str, delay: Duration) -> Reply {
-  booking = json.object().put("errand", errand).put("at", "{from_now(delay)}").put("name", "Lee")
+  book_at(clerk, errand, from_now(delay))
+}
+
+pub fn book_at(clerk: TestClient, errand: Str, at: Moment) -> Reply {
+  booking = json.object().put("errand", errand).put("at", "{at}").put("name", "Lee")
   clerk.post("/appointments", booking.finish())
 }
 
