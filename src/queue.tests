@@ -159,6 +159,7 @@ fn Day.call(edit self, window: Window) -> Person? {
     expect person == due.min_by(each => (each.at else @now, each.number))
   } else {
     @check_gaps(window, jobs, callable, person)
+    expect next == @plain_answer(window, callable)
   }
 
   called = try person
@@ -187,6 +188,61 @@ fn Day.check_gaps(self, window: Window, jobs: [Job], callable: [Person], person:
   }
 }
 
+// Those with the fewest errands come first.
+fn Day.open_windows(self) -> List<Window> {
+  @open.keys().sorted_by(window => (Set.of(@open[window]).size, Int(window)))
+}
+
+// An appointment that's still to be served. It has a `number` if its holder has checked in.
+data Slot { job: Job, at: Moment, number: Int? }
+
+// The first appointment that no other counter can take on time, if ticket `left_out` had none.
+fn Day.first_to_need(self, window: Window, left_out: Int?) -> Slot? {
+  here = @line
+    .filter(each => each.number != left_out)
+    .sorted_by(each => each.number)
+    .filter_map(each => Slot { job: each.job, at: try each.at, number: each.number })
+  coming = @bookings
+    .filter(each => each.at > @now)
+    .map(each => Slot { job: each.job, at: each.at, number: none })
+
+  var free_at = Map.of(Window.all, each => (each, @serving.get(each)?.until else @now))
+  for slot in (here + coming).sorted_by(each => each.at) {
+    start = max(slot.at, @now)
+    others = @open_windows().filter(each => each != window and @open[each].has(slot.job))
+    soonest = others.min_by(each => max(free_at[each], start))
+    if @open[window].has(slot.job) and others.all(each => free_at[each] > start) { return slot }
+    if soonest is some(other) {
+      free_at[other] = max(free_at[other], start) + 1m * slot.job.minutes
+    }
+  }
+
+  none
+}
+
+fn Day.is_done_by(self, person: Person, slot: Slot?) -> Bool {
+  slot is none or (slot is some(needed) and @now + 1m * person.job.minutes <= needed.at)
+}
+
+// What a free counter is told when none of those whom it could call is due.
+fn Day.plain_answer(self, window: Window, callable: [Person]) -> Next {
+  walk_ins = callable.filter(each => each.at is none).sorted_by(each => each.number)
+  early =
+    callable.filter(each => each.at is not none).sorted_by(each => (each.at else @now, each.number))
+  needed = @first_to_need(window, none)
+  for person in walk_ins + early {
+    if @is_done_by(person, needed) or needed?.number == person.number {
+      return :called(person.number)
+    }
+  }
+
+  if early.first() is some(first) and @is_done_by(first, @first_to_need(window, first.number)) {
+    return :called(first.number)
+  }
+
+  if callable.is_empty() { :nobody } else { :held(needed?.at else panic("everyone fits")) }
+}
+
 fn day_after(steps: [Step]) -> Day {
   var day = Day.new()
   for step in steps { day.take_step(step) }
@@ -212,11 +268,33 @@ fn busy_steps(seed: u32) -> List<Step> {
   steps
 }
 
+// Bunched bookings, some of whose holders come early, so that free counters are being kept.
+fn rush_steps(seed: u32) -> List<Step> {
+  var rng = random.new(seed), steps = List<Step>()
+  steps.push(:open(:c, Job.all[rng.below(3)], :long))
+  for _ in 0..2 + rng.below(5) {
+    steps.push(:book([Job.medium, :long, :long][rng.below(3)], 1 + rng.below(14)))
+  }
+
+  for _ in 0..1 + rng.below(3) { steps.push(:check_in(rng.below(4))) }
+  for _ in 0..rng.below(3) { steps.push(:walk_in(Job.all[rng.below(3)])) }
+  for _ in 0..rng.below(6) {
+    window = Window.all[rng.below(3)]
+    steps.push(if rng.below(4) == 0 { :miss(window) } else { :call(window) })
+  }
+
+  steps
+}
+
 type Steps = List<Step> where it.size <= 60
 
 test "every call keeps the rules" (steps: Steps, seed: u32) {
   _ = day_after(steps)
   _ = day_after(busy_steps(seed) + steps)
+}
+
+test "in a rush of early holders, calls keep the rules and estimates come true" (seeds: [u32; 8]) {
+  for seed in seeds { check_forecast(day_after(rush_steps(seed))) }
 }
 
 test "if everyone does as expected, every estimate and place comes true" (steps: Steps, seed: u32) {
@@ -241,7 +319,7 @@ fn check_forecast(take before: Day) {
   // Those who are late aren't expected. Of the counters, those with the fewest errands ask first.
   day.bookings.retain(each => each.at > start)
   day.held_until = Map()
-  windows = day.open.keys().sorted_by(window => (Set.of(day.open[window]).size, Int(window)))
+  windows = day.open_windows()
   while day.now <= start + 24h
       and actual.size < told.count((_, each) => each.wait_seconds is not none) {
     while day.bookings.find_where(each => each.at == day.now) is some(i) {
