@@ -12,6 +12,8 @@ None.
 6. The estimate that a manager sees is the one that I was given.
 7. A ticket that I've been handed is never lost, and nobody else gets its number.
 8. The place and wait on my new ticket are what I'd see if I looked it up that instant.
+9. A counter isn't held while the first early holder whom it could call would be done before anyone
+   else's appointment needs it.
 
 ## Other rules
 - A walk-in who fits no gap keeps waiting. If a lone counter is booked every 15 minutes, a 20-minute
@@ -27,6 +29,11 @@ None.
 - Someone who checks in early is called early by a counter that has no walk-in to take, if it's
   being kept for them or they fit its gap. If they miss that call, the second waits for their time.
   A due appointment's second call comes at once.
+- Before a counter is held, it considers one person: of the early holders whom it could call now,
+  the one with the earliest appointment, and on a tie the first to check in. It calls them if, with
+  their own appointment left out, none needs the counter before they're expected to be done (exactly
+  then is in time). Otherwise it's held until the first appointment that needs it with theirs
+  counted in.
 - An errand's expected time is the mean of its last 12 services, from call to finish, without the
   shortest and longest quarter. The manager's `minutes` counts as the first, and changing it forgets
   the rest. A service of under a second or over four hours is ignored.

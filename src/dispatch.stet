@@ -64,8 +64,29 @@ pub fn decide(floor: Floor, desk: Size, now: Moment) -> Decision {
 
   first = choose(floor, desk, now, none) else return :nobody
   if floor.line[first].is_due(now) { return :call(first) }
-  needed = first_need(floor, desk, now) else return :call(first)
-  :call(choose(floor, desk, now, needed) else return :hold(needed.at))
+  needed = first_need(floor, desk, now, reach_of(floor, desk, now)) else return :call(first)
+  if choose(floor, desk, now, needed) is some(fitting) { return :call(fitting) }
+
+  // That plan may have given an early holder to another counter, whose own plan gives them to this
+  // one. So see whether this counter would be needed if it took them now.
+  early = first_early(floor, desk, now) else return :hold(needed.at)
+  done_at = now + floor.takes[floor.line[early].errand]
+  is_needed = first_need(floor, desk, now, done_at, left_out: early) is not none
+  if is_needed { :hold(needed.at) } else { :call(early) }
+}
+
+// The position of the first holder in line whom this counter can call before their time.
+fn first_early(floor: Floor, desk: Size, now: Moment) -> Size? {
+  require desk < floor.desks.size
+
+  for position, customer in floor.line {
+    at = customer.appointment else break
+    if at <= now or not floor.desks[desk].handles[customer.errand] { continue }
+    if customer.not_before is some(from) and now < from { continue }
+    return position
+  }
+
+  none
 }
 
 spec fn can_call(floor: Floor, desk: Size, now: Moment, customer: Customer) -> Bool {
@@ -93,9 +114,9 @@ spec fn is_covered_until(floor: Floor, desk: Size, now: Moment, count: Size, end
 // An appointment that no other counter can take on time, and its position in the line.
 data Need { position: Size, at: Moment }
 
-// Hands the coming appointments to the other counters, in order of time, and returns the first that
-// is left for this one. It looks only as far as this counter's longest errand would reach.
-fn first_need(floor: Floor, desk: Size, now: Moment) -> Need? {
+// Hands the appointments before `end` to the other counters, in order of time, and returns the
+// first that is left for this one. `left_out` is the position of one to plan without.
+fn first_need(floor: Floor, desk: Size, now: Moment, end: Moment, left_out: Size? = none) -> Need? {
   require desk < floor.desks.size
   claim if result is some(need) {
     need.position < floor.line.size
@@ -103,18 +124,18 @@ fn first_need(floor: Floor, desk: Size, now: Moment) -> Need? {
       and floor.desks[desk].handles[floor.line[need.position].errand]
   }
 
-  claim if floor.is_in_order() {
-    is_covered_until(floor, desk, now, floor.line.size, result?.at else reach_of(floor, desk, now))
+  claim if floor.is_in_order() and left_out is none {
+    is_covered_until(floor, desk, now, floor.line.size, result?.at else end)
   }
 
   handles = floor.desks[desk].handles
-  reach = reach_of(floor, desk, now)
   var free_at = floor.desks.map(each => each.free_at)
   for position, customer in floor.line {
     invariant every i, each in floor.desks { each.free_at <= free_at[i] }
 
     at = customer.appointment else break
-    if at >= reach { break }
+    if at >= end { break }
+    if position == left_out { continue }
 
     start = max(at, now)
     other = stand_in(floor, free_at, desk, customer, start)
