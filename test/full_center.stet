@@ -1,5 +1,6 @@
 // Fills the built server to its limits, tries the costly routes, and then kills it and checks that
-// the line is still there. It's given the program's path in PROGRAM, and its address in URL.
+// the line is still there. Then it fills another with early holders and missed calls. It's given
+// the program's path in PROGRAM, and its address in URL.
 import exec
 import json
 import settings
@@ -9,13 +10,14 @@ const password = "a long password"
 const errands = 100
 const counters = 50
 
-fn start() -> exec.Child {
+fn start(data: Setting) -> exec.Child {
   program = settings.program("PROGRAM") else panic("PROGRAM isn't set")
   options = exec.Start {
     output: :pipe,
     error: :inherit,
     overrides: exec.any_environment(),
     settings: [
+      exec.EnvVar { name: "DATA", value: data },
       exec.EnvVar { name: "ADMIN_NAME", value: "admin" },
       exec.EnvVar { name: "ADMIN_PASSWORD", value: password },
     ],
@@ -30,11 +32,11 @@ fn send(api: web.Client, method: Str, path: Url, body: Str, status: Int) -> json
   request = web.Request { method, body: :bytes("application/json", body.bytes) }
   :response(response) = api.send(path, request) else panic("a request got no response")
   if response.status != status { panic("a request got {response.status}, and not {status}") }
-  json.parse(response.body)
+  json.parse(if status == 204 { "null".bytes } else { response.body })
 }
 
-fn book(api: web.Client, at: Moment, status: Int = 201) -> json.Doc {
-  booking = json.object().put("errand", "e1").put("at", "{at}").put("name", "n".repeat(200))
+fn book(api: web.Client, at: Moment, status: Int = 201, errand: Str = "e1") -> json.Doc {
+  booking = json.object().put("errand", errand).put("at", "{at}").put("name", "n".repeat(200))
   send(api, "POST", "/appointments", booking.finish(), status)
 }
 
@@ -50,34 +52,46 @@ fn numbers_in_line(api: web.Client) -> List<Int> {
   numbers.sorted()
 }
 
-// The slowest shape that we know for a forecast. The walk-ins' errand takes four hours, and every
-// three hours there's a booking for each counter, so all of them are kept waiting all day.
-fn fill(api: web.Client) {
-  slugs = List.filled_by(errands, i => "e{i}")
-  for i, slug in slugs {
-    errand = json.object().put("name", slug).put("minutes", if i == 0 { 240 } else { 1 })
-    _ = send(api, "PUT", "/errands/{slug}", errand.finish(), 200)
+fn log_in() -> web.Client {
+  url = settings.url("URL") else panic("URL isn't set")
+  var api = web.Client { site: web.site(url) }
+  login = json.object().put("name", "admin").put("password", password).finish()
+  api.auth =
+    web.bearer_from_secret(copy send(api, "POST", "/login", login, 200).at("token").text(), url)
+  api
+}
+
+// The walk-ins' errand, e0, takes four hours, and the others take a minute.
+fn add_errands_and_walk_ins(api: web.Client) {
+  for i in 0..errands {
+    errand = json.object().put("name", "e{i}").put("minutes", if i == 0 { 240 } else { 1 })
+    _ = send(api, "PUT", "/errands/e{i}", errand.finish(), 200)
   }
 
   for _ in 0..999 { _ = send(api, "POST", "/tickets", `{"errand":"e0"}`, 201) }
+}
+
+fn open_counters(api: web.Client) {
+  opening = json.object().put("errands", List.filled_by(errands, i => "e{i}")).finish()
+  for i in 0..counters { _ = send(api, "PUT", "/counters/{i}", opening, 200) }
+}
+
+fn stop(server: exec.Child) {
+  if exec.stop(server, :term, 10s) is not :exited(0) { panic("the server didn't stop cleanly") }
+}
+
+// Every three hours there's a booking for each counter, so the walk-ins are kept waiting all day.
+fn try_booked_day() {
+  var server = start("booked")
+  api = log_in()
+  add_errands_and_walk_ins(api)
   now = Clock.now()
   for burst in 1..=8 {
     for _ in 0..counters { _ = book(api, now + 3h * burst) }
   }
 
   for i in 0..590 { _ = book(api, now + 2m * (i + 1)) }
-  for i in 0..counters {
-    _ = send(api, "PUT", "/counters/{i}", json.object().put("errands", slugs).finish(), 200)
-  }
-}
-
-fn main() {
-  url = settings.url("URL") else panic("URL isn't set")
-  var api = web.Client { site: web.site(url) }, server = start()
-  login = json.object().put("name", "admin").put("password", password).finish()
-  api.auth =
-    web.bearer_from_secret(copy send(api, "POST", "/login", login, 200).at("token").text(), url)
-  fill(api)
+  open_counters(api)
 
   // The last walk-in gets in, the next doesn't, and an appointment still can.
   _ = send(api, "POST", "/tickets", `{"errand":"e0"}`, 201)
@@ -95,11 +109,46 @@ fn main() {
   _ = send(api, "GET", "/reports/waits", "", 200)
 
   _ = exec.stop(server, :kill, 0s)
-  server = start()
+  server = start("booked")
   if numbers_in_line(api) != List.filled_by(1000, i => i + 1) { panic("a ticket is lost") }
   if send(api, "POST", "/queue/clear", "", 200).at("turned_away").int() != 1000 {
     panic("the queue wasn't cleared")
   }
 
-  if exec.stop(server, :term, 10s) is not :exited(0) { panic("the server didn't stop cleanly") }
+  stop(server)
+}
+
+// The slowest shape that we know for a forecast. Every counter is held for a burst of bookings that
+// comes after 949 others, an early holder wouldn't be done by then, and each walk-in is about to
+// come back for a second call. A check-in is refused if its forecast takes a second.
+fn try_early_day() {
+  server = start("early")
+  api = log_in()
+  add_errands_and_walk_ins(api)
+  now = Clock.now()
+  booked = List.filled_by(949, i => book(api, now + 30m + 1500ms * i))
+  for _ in 0..counters { _ = book(api, now + 230m) }
+
+  _ = send(api, "PUT", "/counters/0", `{"errands":["e0"]}`, 200)
+  for _ in 0..999 {
+    number = send(api, "POST", "/counters/0/call", "", 200).at("ticket").at("number").int()
+    _ = send(api, "POST", "/counters/0/miss", json.object().put("ticket", number).finish(), 200)
+  }
+
+  open_counters(api)
+  check_in(api, book(api, now + 29m, errand: "e0"), 201)
+  _ = numbers_in_line(api)
+
+  // The 949 come early too. With the counters closed, all but the last are quick to check in.
+  for i in 0..counters { _ = send(api, "DELETE", "/counters/{i}", "", 204) }
+  for each in booked[1..] { check_in(api, each, 201) }
+  open_counters(api)
+  check_in(api, booked[0], 201)
+  _ = numbers_in_line(api)
+  stop(server)
+}
+
+fn main() {
+  try_booked_day()
+  try_early_day()
 }
