@@ -1,6 +1,6 @@
 // Estimates waits by playing the queue forward, with the same decisions that clerks are given.
 import ./dispatch
-import ./floor { Customer, ErrandIndex, Floor }
+import ./floor { Customer, Floor }
 import ./state { State }
 
 const horizon = 24h
@@ -47,15 +47,20 @@ fn play(edit played: Floor, start: Moment, last_number: Int) -> List<Planned> {
   end = start + horizon
   var calls = List<Planned>(), now = start
   var asks_at = played.desks.map(desk => desk.free_at)
+  var calls_when_held: List<Size?> = List.filled(played.desks.size, none)
   var tickets_left = played.line.count(customer => {
     customer.number <= last_number and played.desks.any(desk => desk.handles[customer.errand])
   })
 
   while tickets_left > 0 and now <= end {
-    var news = errands_with_news(played.line, now)
+    var news = news_at(played.line, now)
     for desk in 0..played.desks.size {
       if played.desks[desk].free_at > now { continue }
-      if asks_at[desk] > now and not news.any(errand => played.desks[desk].handles[errand]) {
+
+      // A hold's time stays right until someone is called.
+      needed_at: Moment? = if calls_when_held[desk] == calls.size { asks_at[desk] } else { none }
+      if asks_at[desk] > now
+          and not news.any(each => might_call(played, desk, now, each, needed_at)) {
         continue
       }
 
@@ -64,11 +69,14 @@ fn play(edit played: Floor, start: Moment, last_number: Int) -> List<Planned> {
           customer = played.line.remove(position)
           calls.push((customer, now))
           if customer.number <= last_number { tickets_left -= 1 }
-          news = errands_with_news(played.line, now)
+          news = news_at(played.line, now)
           played.desks[desk].free_at = now + played.takes[customer.errand]
           played.desks[desk].free_at
         }
-        :hold(until) => until
+        :hold(until) => {
+          calls_when_held[desk] = calls.size
+          until
+        }
         :nobody => end + 1s
       }
     }
@@ -79,14 +87,28 @@ fn play(edit played: Floor, start: Moment, last_number: Int) -> List<Planned> {
   calls
 }
 
-// The errands for which someone is due, or has just become free to be called.
-fn errands_with_news(line: [Customer], now: Moment) -> List<ErrandIndex> {
-  var news = List<ErrandIndex>(), is_listed = [false; 100]
+// Whether news of this customer could change a resting counter's answer. `needed_at` is when an
+// appointment needs the counter, if that's known.
+fn might_call(
+  played: Floor,
+  desk: Size,
+  now: Moment,
+  customer: Customer,
+  needed_at: Moment?,
+) -> Bool {
+  if not played.desks[desk].handles[customer.errand] { return false }
+  until = needed_at else return true
+  customer.is_due(now) or now + played.takes[customer.errand] <= until
+}
+
+// For each errand, someone who is due, or else who has just become free to be called, if anyone.
+fn news_at(line: [Customer], now: Moment) -> List<Customer> {
+  var news = List<Customer>(), is_listed = [false; 100]
   for customer in line {
     if is_listed[customer.errand] { continue }
     if customer.is_due(now) or customer.not_before == now {
       is_listed[customer.errand] = true
-      news.push(customer.errand)
+      news.push(customer)
     }
   }
 

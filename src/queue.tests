@@ -302,6 +302,20 @@ test "if everyone does as expected, every estimate and place comes true" (steps:
   check_forecast(day_after(steps + busy_steps(seed)))
 }
 
+test "a held counter is expected to call someone who comes back and just fits" {
+  missed: List<Step> = [:close(:b), :walk_in(:short), :call(:a), :miss(:a)]
+  day = day_after(missed + [:walk_in(:long), :book(:long, 4)])
+  expect forecast.prospects(day.state, day.now)[1].wait_seconds == 120
+  check_forecast(day)
+}
+
+test "a held counter is expected to call someone who comes back once it's no longer needed" {
+  missed: List<Step> = [:walk_in(:long), :call(:a), :miss(:a)]
+  day = day_after(missed + [:walk_in(:long), :book(:medium, 5), :check_in(0), :book(:long, 8)])
+  expect forecast.prospects(day.state, day.now)[1].wait_seconds == 120
+  check_forecast(day)
+}
+
 // A clerk who is told to hold waits until then, unless someone for them is due or has just come
 // back.
 fn Day.is_resting(self, window: Window) -> Bool {
