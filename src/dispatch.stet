@@ -62,6 +62,33 @@ pub fn decide(floor: Floor, desk: Size, now: Moment) -> Decision {
     }
   }
 
+  // Nor is it kept from the first early holder whom it could call, unless someone else's
+  // appointment needs it before they would be done.
+  claim if floor.is_in_order() and result is :hold(_) {
+    every position, each in floor.line {
+      if is_first_early(floor, desk, now, position) {
+        first_need(floor, desk, now, now + floor.takes[each.errand], left_out: position)
+            is some(need)
+          and need.position != position
+      }
+    }
+  }
+
+  // If someone who is called early would still be here when an earlier appointment than theirs
+  // begins, another counter that handles it is expected to be free by then.
+  claim if floor.is_in_order()
+      and result is :call(called)
+      and floor.line[called].appointment is some(at)
+      and at > now {
+    is_covered_until(
+      floor,
+      desk,
+      now,
+      floor.line.size,
+      min(at, now + floor.takes[floor.line[called].errand]),
+    )
+  }
+
   first = choose(floor, desk, now, none) else return :nobody
   if floor.line[first].is_due(now) { return :call(first) }
   needed = first_need(floor, desk, now, reach_of(floor, desk, now)) else return :call(first)
@@ -78,6 +105,12 @@ pub fn decide(floor: Floor, desk: Size, now: Moment) -> Decision {
 // The position of the first holder in line whom this counter can call before their time.
 fn first_early(floor: Floor, desk: Size, now: Moment) -> Size? {
   require desk < floor.desks.size
+  claim if result is some(found) { is_early(floor, desk, now, found) }
+  claim if floor.is_in_order() {
+    every other in 0..floor.line.size {
+      if is_early(floor, desk, now, other) { result is some(found) and found <= other }
+    }
+  }
 
   for position, customer in floor.line {
     at = customer.appointment else break
@@ -93,6 +126,23 @@ spec fn can_call(floor: Floor, desk: Size, now: Moment, customer: Customer) -> B
   desk < floor.desks.size
     and floor.desks[desk].handles[customer.errand]
     and not (customer.not_before is some(from) and from > now)
+}
+
+spec fn is_early(floor: Floor, desk: Size, now: Moment, position: Size) -> Bool {
+  position < floor.line.size
+    and can_call(floor, desk, now, floor.line[position])
+    and floor.line[position].appointment is some(at)
+    and at > now
+}
+
+// Whether this is the one with the earliest appointment, and then the lowest number, of the early
+// holders whom this counter can call.
+spec fn is_first_early(floor: Floor, desk: Size, now: Moment, position: Size) -> Bool {
+  is_early(floor, desk, now, position) and every other in 0..floor.line.size {
+    if other != position and is_early(floor, desk, now, other) {
+      turn(floor.line[position], now) < turn(floor.line[other], now)
+    }
+  }
 }
 
 // Whether each appointment before `end` that this counter handles, among the first `count`
@@ -120,12 +170,13 @@ fn first_need(floor: Floor, desk: Size, now: Moment, end: Moment, left_out: Size
   require desk < floor.desks.size
   claim if result is some(need) {
     need.position < floor.line.size
+      and need.position != left_out
       and floor.line[need.position].appointment == need.at
       and floor.desks[desk].handles[floor.line[need.position].errand]
   }
 
-  claim if floor.is_in_order() and left_out is none {
-    is_covered_until(floor, desk, now, floor.line.size, result?.at else end)
+  claim if floor.is_in_order() {
+    is_covered_until(floor, desk, now, left_out else floor.line.size, result?.at else end)
   }
 
   handles = floor.desks[desk].handles

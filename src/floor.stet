@@ -26,15 +26,17 @@ pub fn Customer.is_due(self, now: Moment) -> Bool { @appointment is some(at) and
 // An open counter, and when it's expected to be free.
 pub data Desk { name: Text, handles: [Bool; 100], free_at: Moment }
 
-// `line` begins with the appointments, in order of time. `desks` begins with those that handle the
-// fewest errands, so that a plan uses them first. `takes` is each errand's expected time.
+// `line` begins with the appointments, in order of time and then of number. `desks` begins with
+// those that handle the fewest errands, so that a plan uses them first. `takes` is each errand's
+// expected time.
 pub data Floor { line: List<Customer>, desks: List<Desk>, takes: [ServiceTime; 100] }
 
 pub spec fn Floor.is_in_order(self) -> Bool {
   every later in 0..@line.size {
     every earlier in 0..later {
       if @line[later].appointment is some(at) {
-        @line[earlier].appointment is some(before) and before <= at
+        @line[earlier].appointment is some(before)
+          and (before, @line[earlier].number) <= (at, @line[later].number)
       }
     }
   }
