@@ -5,7 +5,8 @@ clerks whom to call, and estimates waits by playing the queue forward.
 
 A free counter calls a checked-in appointment that's due. If there's none, it calls the oldest
 walk-in who, going by recent service times, will be done before an appointment needs that counter.
-Failing that, it calls someone who is early for their appointment. NOTES.md has the finer rules.
+Failing that, it calls someone who is early for their appointment, if it's being kept for them or
+they'll be done before anyone else's needs it. NOTES.md has the finer rules.
 
 ## Running it
 
@@ -74,6 +75,10 @@ Customers have no accounts. A ticket's `id` is their secret, which the kiosk can
   appointment that it handles, and when none of them would be done by then.
 - If a walk-in would run into an appointment that the counter handles, another counter for it is
   expected to be free by then. That there are enough of them for several appointments is only tested.
+- The same goes for someone who is called early, and any appointment that's earlier than theirs.
+- A counter isn't held if the first early holder whom it could call would be done before anyone
+  else's appointment needs it. Finding the appointment that needs it is only tested, against a plain
+  model.
 
 **Proved of every change that's saved,** taking the store library's word for how it keeps rows:
 - After a first missed call, a ticket can only be called again or given up. It's a no-show only after
@@ -85,5 +90,6 @@ and one customer at a counter. These use the stored rows, so they also cover rea
 the store, which is otherwise only tested.
 
 **Only tested:** estimates and places (on generated days, they come true to the second when everyone
-does as expected), service times, the reports, check-in, who may use each route, clerks calling at
-the same time, and that a ticket outlasts a crash or a power loss.
+does as expected), that a new ticket says what a look-up or the board would, service times, the
+reports, check-in, who may use each route, clerks calling at the same time, and that a ticket
+outlasts a crash or a power loss.
