@@ -1,5 +1,6 @@
 // Whom a free counter calls next.
 import ./floor { Customer, Floor }
+import ./plan { Plan }
 
 // `call` has a position in the floor's line. `hold` means that people are waiting, but none of them
 // would be done before an appointment that needs the counter at that time.
@@ -46,6 +47,13 @@ pub fn decide(floor: Floor, desk: Size, now: Moment) -> Decision {
       floor.line.size,
       now + floor.takes[floor.line[called].errand],
     )
+  }
+
+  // There are enough other counters for all those appointments together.
+  claim if floor.is_in_order()
+      and result is :call(called)
+      and floor.line[called].appointment is none {
+    plan.can_spare(floor, desk, now, none, now + floor.takes[floor.line[called].errand])
   }
 
   // A counter is only kept idle for an appointment that it handles, and never from a walk-in who
@@ -179,14 +187,25 @@ fn first_need(floor: Floor, desk: Size, now: Moment, end: Moment, left_out: Size
     is_covered_until(floor, desk, now, left_out else floor.line.size, result?.at else end)
   }
 
+  claim if floor.is_in_order() {
+    plan.can_spare(floor, desk, now, left_out, result?.at else end)
+  }
+
   handles = floor.desks[desk].handles
   var free_at = floor.desks.map(each => each.free_at)
+  spec var given = Plan { counters: [] }
   for position, customer in floor.line {
     invariant every i, each in floor.desks { each.free_at <= free_at[i] }
+    invariant given.counters.size == position
+    invariant every i, at in free_at { at == plan.free_after(floor, now, given.counters, i) }
+    invariant plan.is_workable(floor, desk, now, left_out, given.counters)
 
     at = customer.appointment else break
     if at >= end { break }
-    if position == left_out { continue }
+    if position == left_out {
+      spec given = Plan { counters: given.counters + [none] }
+      continue
+    }
 
     start = max(at, now)
     other = stand_in(floor, free_at, desk, customer, start)
@@ -195,6 +214,8 @@ fn first_need(floor: Floor, desk: Size, now: Moment, end: Moment, left_out: Size
     if other is some(found) {
       free_at[found] = max(free_at[found], start) + floor.takes[customer.errand]
     }
+
+    spec given = Plan { counters: given.counters + [other] }
   }
 
   none
@@ -227,6 +248,10 @@ fn stand_in(
   require free_at.size == floor.desks.size
   claim if result is some(found) {
     found < floor.desks.size and found != desk and floor.desks[found].handles[customer.errand]
+  }
+
+  claim if result is none {
+    every other, each in floor.desks { other == desk or not each.handles[customer.errand] }
   }
 
   var soonest: Size? = none

@@ -1,0 +1,71 @@
+// Holds decisions on small, crowded floors against a search of every way to share out the
+// appointments. Unlike the code and the model in queue.tests, it prefers no counter.
+import random
+import ./floor { Desk, ServiceTime }
+
+const now = Moment.from_seconds(1_800_000_000)
+
+// Errands 0, 1 and 2 take 2, 5 and 13 minutes.
+fn floor_of(take line: List<Customer>, take desks: List<Desk>) -> Floor {
+  var takes: [ServiceTime; 100] = [0s; 100]
+  for errand, minutes in [2, 5, 13] { takes[errand] = 1m * minutes }
+  line.sort_by(each => (each.appointment is none, each.appointment else now, each.number))
+  Floor { line, desks, takes }
+}
+
+fn desk_for(errands: [Int], busy_for: Duration = 0s) -> Desk {
+  var handles = [false; 100]
+  for errand in errands { handles[errand] = true }
+  Desk { name: "", handles, free_at: now + busy_for }
+}
+
+// The first counter is free and handles everything. The others may be busy, or handle less.
+fn crowded_floor(seed: u32) -> Floor {
+  var rng = random.new(seed), line = List<Customer>(), desks = [desk_for([0, 1, 2])].list()
+  for _ in 0..rng.below(4) {
+    errands = [0, 1, 2].filter(_ => rng.below(3) > 0)
+    desks.push(desk_for(errands, 1m * max(rng.below(16) - 10, 0)))
+  }
+
+  for number in 1..=2 + rng.below(6) {
+    (errand, at) = (rng.below(3), now + 1m * (1 + rng.below(12)))
+    line.push(match rng.below(5) {
+      0 => Customer { number, errand, appointment: none, not_before: none }
+      1 => Customer { number, errand, appointment: at, not_before: none }
+      else => Customer { number, errand, appointment: at, not_before: at }
+    })
+  }
+
+  floor_of(line, desks)
+}
+
+// Whether these counters can begin each of these appointments on time, in any arrangement.
+fn can_serve(floor: Floor, desks: [Desk], booked: [Customer]) -> Bool {
+  first = booked.first() else return true
+  at = first.appointment else panic("only appointments are shared out")
+  for i, desk in desks {
+    if not desk.handles[first.errand] or desk.free_at > at { continue }
+    var after = copy desks
+    after[i].free_at = at + floor.takes[first.errand]
+    if can_serve(floor, after, booked[1..]) { return true }
+  }
+
+  false
+}
+
+// Whether the first counter could serve this customer now, and make nobody else late.
+fn harms_nobody(floor: Floor, customer: Customer) -> Bool {
+  done_at = now + floor.takes[customer.errand]
+  others =
+    floor.line.filter(each => each != customer and each.appointment is some(at) and at < done_at)
+  can_serve(floor, floor.desks[1..], others)
+}
+
+test "a walk-in is only called if all the appointments can still be on time" (seeds: [u32; 32]) {
+  for seed in seeds {
+    floor = crowded_floor(seed)
+    if decide(floor, 0, now) is :call(called) and floor.line[called].appointment is none {
+      expect harms_nobody(floor, floor.line[called])
+    }
+  }
+}

@@ -1,0 +1,75 @@
+// What dispatch.stet's claims mean by saying that an appointment needs a counter, or that enough
+// others are left. Nothing here runs, and it calls none of the code that it judges.
+import ./floor { Floor }
+
+// A way to serve the first appointments in the line without the counter that's asking. It has the
+// counter that takes each of them, if any does. Each counter takes its own in the line's order.
+pub spec data Plan { counters: List<Size?> }
+
+// The soonest that the appointment at this position can begin.
+pub spec fn start_of(floor: Floor, now: Moment, position: Int) -> Moment {
+  max(floor.line.get(position)?.appointment else now, now)
+}
+
+pub spec fn can_take(floor: Floor, desk: Int, position: Int) -> Bool {
+  0 <= desk < floor.desks.size
+    and 0 <= position < floor.line.size
+    and floor.desks[desk].handles[floor.line[position].errand]
+}
+
+// When a counter is done with the customer that it has, and with all that `counters` gives it.
+pub spec fn free_after(floor: Floor, now: Moment, counters: [Size?], desk: Int) -> Moment {
+  if counters.size == 0 { return floor.desks.get(desk)?.free_at else now }
+  last = counters.size - 1
+  before = free_after(floor, now, counters[..last], desk)
+  if counters[last] is some(given) and given == desk and last < floor.line.size {
+    max(before, start_of(floor, now, last)) + floor.takes[floor.line[last].errand]
+  } else {
+    before
+  }
+}
+
+// When a counter could begin the appointment that comes after those in `ahead`.
+pub spec fn begins_at(floor: Floor, now: Moment, ahead: [Size?], desk: Int) -> Moment {
+  max(free_after(floor, now, ahead, desk), start_of(floor, now, ahead.size))
+}
+
+// Whether nobody is the worse for doing without `desk`. Each appointment that it handles begins on
+// time at another counter, which has finished all its earlier ones. Those that it doesn't handle
+// take up a counter too, if any can serve them. Only the one at `left_out` may go without.
+pub spec fn is_workable(
+  floor: Floor,
+  desk: Size,
+  now: Moment,
+  left_out: Size?,
+  counters: [Size?],
+) -> Bool {
+  if counters.size == 0 { return true }
+  last = counters.size - 1
+  is_served = match counters[last] {
+    some(given) => given != desk
+      and can_take(floor, given, last)
+      and (if can_take(floor, desk, last) {
+        free_after(floor, now, counters[..last], given) <= start_of(floor, now, last)
+      })
+    none => left_out is some(out) and out == last
+      or not any other in 0..floor.desks.size { can_take(floor, other, last) }
+  }
+
+  is_served and is_workable(floor, desk, now, left_out, counters[..last])
+}
+
+// Whether the other counters are enough for all the appointments that begin before `end`, together.
+pub spec fn can_spare(floor: Floor, desk: Size, now: Moment, left_out: Size?, end: Moment) -> Bool {
+  any plan: Plan {
+    is_workable(floor, desk, now, left_out, plan.counters)
+      and reaches(floor, plan.counters.size, end)
+  }
+}
+
+// Whether every appointment that begins before `end` is among the first `count` in the line.
+pub spec fn reaches(floor: Floor, count: Int, end: Moment) -> Bool {
+  every position, each in floor.line {
+    if each.appointment is some(at) and at < end { position < count }
+  }
+}
