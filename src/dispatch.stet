@@ -56,14 +56,19 @@ pub fn decide(floor: Floor, desk: Size, now: Moment) -> Decision {
     plan.can_spare(floor, desk, now, none, now + floor.takes[floor.line[called].errand])
   }
 
-  // A counter is only kept idle for an appointment that it handles, and never from a walk-in who
-  // would be done by then.
+  // A counter is only kept idle for an appointment that it handles, and that needs it. However
+  // they're handed out, that can't be so if more counters are free for it than there are people
+  // ahead of it.
   claim if result is :hold(until) {
-    any each in floor.line {
-      each.appointment == until and floor.desks[desk].handles[each.errand]
+    any position, each in floor.line {
+      each.appointment == until
+        and floor.desks[desk].handles[each.errand]
+        and plan.needs(floor, desk, now, none, position)
+        and plan.others_free_for(floor, desk, now, position) <= position
     }
   }
 
+  // It's never kept from anyone who would be done by then.
   claim if result is :hold(until) {
     every each in floor.line {
       if can_call(floor, desk, now, each) { now + floor.takes[each.errand] > until }
@@ -75,9 +80,11 @@ pub fn decide(floor: Floor, desk: Size, now: Moment) -> Decision {
   claim if floor.is_in_order() and result is :hold(_) {
     every position, each in floor.line {
       if is_first_early(floor, desk, now, position) {
-        first_need(floor, desk, now, now + floor.takes[each.errand], left_out: position)
-            is some(need)
-          and need.position != position
+        any needing, other in floor.line {
+          other.appointment is some(at)
+            and at < now + floor.takes[each.errand]
+            and plan.needs(floor, desk, now, position, needing)
+        }
       }
     }
   }
@@ -180,7 +187,9 @@ fn first_need(floor: Floor, desk: Size, now: Moment, end: Moment, left_out: Size
     need.position < floor.line.size
       and need.position != left_out
       and floor.line[need.position].appointment == need.at
-      and floor.desks[desk].handles[floor.line[need.position].errand]
+      and need.at < end
+      and plan.needs(floor, desk, now, left_out, need.position)
+      and plan.others_free_for(floor, desk, now, need.position) <= need.position
   }
 
   claim if floor.is_in_order() {
@@ -199,6 +208,7 @@ fn first_need(floor: Floor, desk: Size, now: Moment, end: Moment, left_out: Size
     invariant given.counters.size == position
     invariant every i, at in free_at { at == plan.free_after(floor, now, given.counters, i) }
     invariant plan.is_workable(floor, desk, now, left_out, given.counters)
+    invariant plan.is_handed_out(floor, desk, now, left_out, given.counters)
 
     at = customer.appointment else break
     if at >= end { break }
@@ -210,7 +220,11 @@ fn first_need(floor: Floor, desk: Size, now: Moment, end: Moment, left_out: Size
     start = max(at, now)
     other = stand_in(floor, free_at, desk, customer, start)
     is_covered = other is some(found) and free_at[found] <= start
-    if handles[customer.errand] and not is_covered { return Need { position, at } }
+    if handles[customer.errand] and not is_covered {
+      proof plan.each_delays_one_counter(floor, now, given.counters)
+      return Need { position, at }
+    }
+
     if other is some(found) {
       free_at[found] = max(free_at[found], start) + floor.takes[customer.errand]
     }
@@ -250,12 +264,22 @@ fn stand_in(
     found < floor.desks.size and found != desk and floor.desks[found].handles[customer.errand]
   }
 
-  claim if result is none {
-    every other, each in floor.desks { other == desk or not each.handles[customer.errand] }
+  claim every other, each in floor.desks {
+    if other != desk and each.handles[customer.errand] {
+      result is some(found)
+        and (max(free_at[found], start), found) <= (max(free_at[other], start), other)
+    }
   }
 
   var soonest: Size? = none
   for other, each in floor.desks {
+    invariant if soonest is some(best) { best < other and free_at[best] > start }
+    invariant every seen in 0..other {
+      if seen != desk and floor.desks[seen].handles[customer.errand] {
+        soonest is some(best) and (free_at[best], best) <= (free_at[seen], seen)
+      }
+    }
+
     if other == desk or not each.handles[customer.errand] { continue }
     if free_at[other] <= start { return other }
     if soonest is some(best) and free_at[best] <= free_at[other] { continue }

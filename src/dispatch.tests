@@ -69,3 +69,21 @@ test "a walk-in is only called if all the appointments can still be on time" (se
     }
   }
 }
+
+// Where counters differ, NOTES.md lets one be held though a cleverer arrangement would spare it.
+test "if the counters are alike, one is only held when no arrangement spares it" (
+  seeds: [u32; 32],
+) {
+  for seed in seeds {
+    var floor = crowded_floor(seed)
+    for edit desk in floor.desks { desk.handles = desk_for([0, 1, 2]).handles }
+    if decide(floor, 0, now) is not :hold(_) { continue }
+
+    here = floor.line.filter(each => each.not_before is none)
+    for customer in here {
+      if customer.appointment is none or customer == here[0] {
+        expect not harms_nobody(floor, customer)
+      }
+    }
+  }
+}

@@ -26,6 +26,8 @@ pub fn Customer.is_due(self, now: Moment) -> Bool { @appointment is some(at) and
 // An open counter, and when it's expected to be free.
 pub data Desk { name: Text, handles: [Bool; 100], free_at: Moment }
 
+fn Desk.errand_count(self) -> Size { @handles.count(is_handled => is_handled) }
+
 // `line` begins with the appointments, in order of time and then of number. `desks` begins with
 // those that handle the fewest errands, so that a plan uses them first. `takes` is each errand's
 // expected time.
@@ -45,6 +47,11 @@ pub spec fn Floor.is_in_order(self) -> Bool {
 // The floor as it is now, with the bookings that matter to any call up to `until`.
 pub fn Floor.of(state: State, now: Moment, until: Moment) -> Floor {
   claim result.is_in_order()
+  claim every later in 0..result.desks.size {
+    every earlier in 0..later {
+      result.desks[earlier].errand_count() <= result.desks[later].errand_count()
+    }
+  }
 
   var errands = Map<Text, ErrandIndex>(), takes: [ServiceTime; 100] = [0s; 100]
   for index, (slug, errand) in state.errands.all().to_list() {
@@ -61,7 +68,7 @@ pub fn Floor.of(state: State, now: Moment, until: Moment) -> Floor {
     Desk { name, handles, free_at: free_at(state, name, now) }
   })
 
-  desks.sort_by(desk => desk.handles.count(is_handled => is_handled))
+  desks.sort_by(desk => desk.errand_count())
   Floor { line, desks, takes }
 }
 

@@ -73,3 +73,76 @@ pub spec fn reaches(floor: Floor, count: Int, end: Moment) -> Bool {
     if each.appointment is some(at) and at < end { position < count }
   }
 }
+
+// Whether `counters` is how NOTES.md hands the appointments out: each goes to the other counter
+// that could begin it soonest, and on a tie to the first on the floor. There's only one such plan.
+pub spec fn is_handed_out(
+  floor: Floor,
+  desk: Size,
+  now: Moment,
+  left_out: Size?,
+  counters: [Size?],
+) -> Bool {
+  if counters.size == 0 { return true }
+  last = counters.size - 1
+  ahead = counters[..last]
+  is_best = if left_out is some(out) and out == last {
+    counters[last] is none
+  } else {
+    every other in 0..floor.desks.size {
+      if other != desk and can_take(floor, other, last) {
+        counters[last] is some(given)
+          and (begins_at(floor, now, ahead, given), given)
+            <= (begins_at(floor, now, ahead, other), other)
+      }
+    }
+  }
+
+  is_best and is_handed_out(floor, desk, now, left_out, ahead)
+}
+
+// Whether the appointment at `position` is the first that needs `desk`. Once those ahead of it have
+// been handed out, every other counter that handles it is still busy when it should begin.
+pub spec fn needs(floor: Floor, desk: Size, now: Moment, left_out: Size?, position: Size) -> Bool {
+  can_take(floor, desk, position) and position != left_out and any plan: Plan {
+    plan.counters.size == position
+      and is_handed_out(floor, desk, now, left_out, plan.counters)
+      and is_workable(floor, desk, now, left_out, plan.counters)
+      and every other in 0..floor.desks.size {
+        if other != desk and can_take(floor, other, position) {
+          free_after(floor, now, plan.counters, other) > start_of(floor, now, position)
+        }
+      }
+  }
+}
+
+// How many counters other than `desk` handle the appointment at `position`, and are expected to be
+// done with the customer that they have now by the time that it should begin.
+pub spec fn others_free_for(floor: Floor, desk: Size, now: Moment, position: Size) -> Int {
+  range_list(0, floor.desks.size).count(other => {
+    other != desk
+      and can_take(floor, other, position)
+      and floor.desks[other].free_at <= start_of(floor, now, position)
+  })
+}
+
+spec fn is_delayed(floor: Floor, now: Moment, counters: [Size?], desk: Int) -> Bool {
+  free_after(floor, now, counters, desk) != free_after(floor, now, [], desk)
+}
+
+pub proof fn each_delays_one_counter(floor: Floor, now: Moment, counters: [Size?]) {
+  claim range_list(0, floor.desks.size).count(desk => is_delayed(floor, now, counters, desk))
+    <= counters.size
+
+  if counters.size == 0 { return }
+  ahead = counters[..counters.size - 1]
+  each_delays_one_counter(floor, now, ahead)
+  if counters[counters.size - 1] is some(given) and given < floor.desks.size {
+    count_differs_at(
+      range_list(0, floor.desks.size),
+      given,
+      desk => is_delayed(floor, now, counters, desk),
+      desk => is_delayed(floor, now, ahead, desk),
+    )
+  }
+}
