@@ -80,11 +80,7 @@ pub fn decide(floor: Floor, desk: Size, now: Moment) -> Decision {
   claim if floor.is_in_order() and result is :hold(_) {
     every position, each in floor.line {
       if is_first_early(floor, desk, now, position) {
-        any needing, other in floor.line {
-          other.appointment is some(at)
-            and at < now + floor.takes[each.errand]
-            and plan.needs(floor, desk, now, position, needing)
-        }
+        plan.is_needed_before(floor, desk, now, position, now + floor.takes[each.errand])
       }
     }
   }
@@ -104,10 +100,31 @@ pub fn decide(floor: Floor, desk: Size, now: Moment) -> Decision {
     )
   }
 
+  // There are enough other counters for everyone else's appointments until they're done, whether
+  // those are earlier than theirs, at the same time or later. The one exception is a counter that
+  // their own appointment is the first to need, which would go to them at their time anyway.
+  claim if floor.is_in_order() and result is :call(called) and is_early(floor, desk, now, called) {
+    plan.can_spare(floor, desk, now, called, now + floor.takes[floor.line[called].errand])
+      or plan.needs(floor, desk, now, none, called)
+  }
+
+  // Nobody is called early while a walk-in waits who could be called instead.
+  claim if result is :call(called) and is_early(floor, desk, now, called) {
+    every each in floor.line {
+      if each.appointment is none and can_call(floor, desk, now, each) {
+        plan.is_needed_before(floor, desk, now, none, now + floor.takes[each.errand])
+      }
+    }
+  }
+
   first = choose(floor, desk, now, none) else return :nobody
   if floor.line[first].is_due(now) { return :call(first) }
   needed = first_need(floor, desk, now, reach_of(floor, desk, now)) else return :call(first)
-  if choose(floor, desk, now, needed) is some(fitting) { return :call(fitting) }
+  if choose(floor, desk, now, needed) is some(fitting) {
+    spec ends = now + floor.takes[floor.line[fitting].errand]
+    proof plan.can_spare_for_less(floor, desk, now, needed.at, fitting, ends)
+    return :call(fitting)
+  }
 
   // That plan may have given an early holder to another counter, whose own plan gives them to this
   // one. So see whether this counter would be needed if it took them now.

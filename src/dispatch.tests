@@ -39,6 +39,13 @@ fn crowded_floor(seed: u32) -> Floor {
   floor_of(line, desks)
 }
 
+// The same, but every counter handles everything.
+fn alike_floor(seed: u32) -> Floor {
+  var floor = crowded_floor(seed)
+  for edit desk in floor.desks { desk.handles = desk_for([0, 1, 2]).handles }
+  floor
+}
+
 // Whether these counters can begin each of these appointments on time, in any arrangement.
 fn can_serve(floor: Floor, desks: [Desk], booked: [Customer]) -> Bool {
   first = booked.first() else return true
@@ -75,8 +82,7 @@ test "if the counters are alike, one is only held when no arrangement spares it"
   seeds: [u32; 32],
 ) {
   for seed in seeds {
-    var floor = crowded_floor(seed)
-    for edit desk in floor.desks { desk.handles = desk_for([0, 1, 2]).handles }
+    floor = alike_floor(seed)
     if decide(floor, 0, now) is not :hold(_) { continue }
 
     here = floor.line.filter(each => each.not_before is none)
@@ -86,4 +92,37 @@ test "if the counters are alike, one is only held when no arrangement spares it"
       }
     }
   }
+}
+
+test "if the counters are alike, an early call makes nobody late who could have been on time" (
+  seeds: [u32; 32],
+) {
+  for seed in seeds {
+    floor = alike_floor(seed)
+    :call(called) = decide(floor, 0, now) else continue
+    booked = floor.line.filter(each => each.appointment is not none)
+    if booked.has(floor.line[called]) and can_serve(floor, floor.desks, booked) {
+      expect harms_nobody(floor, floor.line[called])
+    }
+  }
+}
+
+fn holder(number: Int, errand: Int, ahead: Duration) -> Customer {
+  Customer { number, errand, appointment: now + ahead, not_before: none }
+}
+
+fn booking(number: Int, errand: Int, ahead: Duration) -> Customer {
+  Customer { ..holder(number, errand, ahead), not_before: now + ahead }
+}
+
+test "an early holder doesn't get the only counter for a booking at the same time or later" {
+  ahead = each(5m, 8m, 13m - 1ms, 13m)
+  floor = floor_of([holder(1, 2, 5m), booking(2, 0, ahead)], [desk_for([0, 2]), desk_for([2])])
+  expect decide(floor, 0, now) == if ahead < 13m { :hold(now + ahead) } else { :call(0) }
+  expect decide(floor, 1, now) == :call(0)
+}
+
+test "an early holder gets the counter that's kept for them, though a later booking has no other" {
+  floor = floor_of([holder(1, 2, 5m), booking(2, 0, each(5m, 8m))], [desk_for([0, 2])])
+  expect decide(floor, 0, now) == :call(0)
 }

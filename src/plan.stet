@@ -116,6 +116,19 @@ pub spec fn needs(floor: Floor, desk: Size, now: Moment, left_out: Size?, positi
   }
 }
 
+// Whether an appointment that begins before `end` needs `desk`.
+pub spec fn is_needed_before(
+  floor: Floor,
+  desk: Size,
+  now: Moment,
+  left_out: Size?,
+  end: Moment,
+) -> Bool {
+  any position, each in floor.line {
+    each.appointment is some(at) and at < end and needs(floor, desk, now, left_out, position)
+  }
+}
+
 // How many counters other than `desk` handle the appointment at `position`, and are expected to be
 // done with the customer that they have now by the time that it should begin.
 pub spec fn others_free_for(floor: Floor, desk: Size, now: Moment, position: Size) -> Int {
@@ -144,5 +157,33 @@ pub proof fn each_delays_one_counter(floor: Floor, now: Moment, counters: [Size?
       desk => is_delayed(floor, now, counters, desk),
       desk => is_delayed(floor, now, ahead, desk),
     )
+  }
+}
+
+// Counters that are enough for every appointment are enough with one left out, and for less time.
+pub proof fn can_spare_for_less(
+  floor: Floor,
+  desk: Size,
+  now: Moment,
+  end: Moment,
+  left_out: Size,
+  sooner: Moment,
+) {
+  claim if can_spare(floor, desk, now, none, end) and sooner <= end {
+    can_spare(floor, desk, now, left_out, sooner)
+  }
+
+  prove every plan: Plan {
+    if is_workable(floor, desk, now, none, plan.counters) {
+      is_workable(floor, desk, now, left_out, plan.counters)
+    }
+  } by {
+    is_workable_without(floor, desk, now, left_out, plan.counters)
+  }
+}
+
+proof fn is_workable_without(floor: Floor, desk: Size, now: Moment, out: Size, counters: [Size?]) {
+  claim if is_workable(floor, desk, now, none, counters) {
+    is_workable(floor, desk, now, out, counters)
   }
 }
