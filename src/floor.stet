@@ -1,4 +1,6 @@
 // The center at one moment, as plain values: all that choosing a call depends on.
+import server/store
+import ./errand { Errand }
 import ./state { State }
 import ./ticket { Ticket }
 
@@ -44,6 +46,46 @@ pub spec fn Floor.is_in_order(self) -> Bool {
   }
 }
 
+// Whether this floor has each ticket that's in line as it's stored, nobody else who could be called
+// by `now`, and each counter with just the errands that it's open for.
+pub spec fn Floor.shows(self, state: State, now: Moment) -> Bool {
+  (every number: Int {
+    if state.tickets.row(number) is some(ticket) and ticket.is_in_line() {
+      any each in @line { each.number == number and each.is_holder(state) }
+    }
+  })
+    and (every each in @line { each.is_holder(state) or each.is_expected(state, now) })
+    and (every desk in @desks { desk.is_counter(state) })
+    and every index, (_, errand) in state.errands.entries() {
+      index < 100 and @takes[index] == Duration.from_seconds(errand.expected_seconds())
+    }
+}
+
+pub spec fn slug_at(errands: Errands, index: Int) -> Text? { errands.entries().get(index)?.0 }
+
+pub spec fn Customer.is_holder(self, state: State) -> Bool {
+  state.tickets.row(@number) is some(ticket)
+    and ticket.is_in_line()
+    and slug_at(state.errands, @errand) == ticket.errand
+    and @appointment == ticket.appointment
+    and @not_before == second_call_from(ticket)
+}
+
+pub spec fn Customer.is_expected(self, state: State, now: Moment) -> Bool {
+  @appointment is some(at) and at > now and @not_before == at and any id: Text {
+    state.appointments.row(id) is some(booked)
+      and booked.ticket is none
+      and booked.at == at
+      and slug_at(state.errands, @errand) == booked.errand
+  }
+}
+
+pub spec fn Desk.is_counter(self, state: State) -> Bool {
+  state.counters.row(@name) is some(counter) and every index in 0..100 {
+    @handles[index] == (slug_at(state.errands, index) is some(slug) and counter.errands.has(slug))
+  }
+}
+
 // The floor as it is now, with the bookings that matter to any call up to `until`.
 pub fn Floor.of(state: State, now: Moment, until: Moment) -> Floor {
   claim result.is_in_order()
@@ -53,23 +95,58 @@ pub fn Floor.of(state: State, now: Moment, until: Moment) -> Floor {
     }
   }
 
-  var errands = Map<Text, ErrandIndex>(), takes: [ServiceTime; 100] = [0s; 100]
-  for index, (slug, errand) in state.errands.all().to_list() {
-    errands[slug] = index
-    takes[index] = Duration.from_seconds(errand.expected_seconds())
-  }
+  claim result.shows(state, now)
 
+  errands = errand_indexes(state.errands)
   var line = ticket_holders(state, errands) + expected_arrivals(state, errands, now, until)
   line.sort_by(each => (each.appointment is none, each.appointment else now, each.number))
 
   var desks = state.counters.all().to_list().map(((name, counter)) => {
-    var handles = [false; 100]
-    for errand in counter.errands { handles[index_of(errands, errand)] = true }
-    Desk { name, handles, free_at: free_at(state, name, now) }
+    Desk { name, handles: handled(errands, counter.errands), free_at: free_at(state, name, now) }
   })
 
   desks.sort_by(desk => desk.errand_count())
-  Floor { line, desks, takes }
+  Floor { line, desks, takes: expected_times(state.errands) }
+}
+
+type Errands = store.Table<Text, Errand>
+
+fn errand_indexes(errands: Errands) -> Map<Text, ErrandIndex> {
+  claim is_numbering(result, errands)
+
+  var indexes = Map<Text, ErrandIndex>()
+  for index, (slug, _) in errands.all().to_list() { indexes[slug] = index }
+  indexes
+}
+
+spec fn is_numbering(indexes: Map<Text, ErrandIndex>, errands: Errands) -> Bool {
+  (every slug, index in indexes { slug_at(errands, index) == slug })
+    and every index, (slug, _) in errands.entries() {
+      indexes.get(slug) is some(found) and found == index
+    }
+}
+
+fn expected_times(errands: Errands) -> [ServiceTime; 100] {
+  claim every index, (_, errand) in errands.entries() {
+    index < 100 and result[index] == Duration.from_seconds(errand.expected_seconds())
+  }
+
+  var takes: [ServiceTime; 100] = [0s; 100]
+  for index, (_, errand) in errands.all().to_list() {
+    takes[index] = Duration.from_seconds(errand.expected_seconds())
+  }
+
+  takes
+}
+
+fn handled(errands: Map<Text, ErrandIndex>, slugs: [Text]) -> [Bool; 100] {
+  claim every index in 0..100 {
+    result[index] == any slug in slugs { errands.get(slug) is some(found) and found == index }
+  }
+
+  var handles = [false; 100]
+  for slug in slugs { handles[index_of(errands, slug)] = true }
+  handles
 }
 
 fn index_of(errands: Map<Text, ErrandIndex>, slug: Str) -> ErrandIndex {
@@ -77,6 +154,14 @@ fn index_of(errands: Map<Text, ErrandIndex>, slug: Str) -> ErrandIndex {
 }
 
 fn ticket_holders(state: State, errands: Map<Text, ErrandIndex>) -> List<Customer> {
+  proved require is_numbering(errands, state.errands)
+  claim every each in result { each.is_holder(state) }
+  claim every number: Int {
+    if state.tickets.row(number) is some(ticket) and ticket.is_in_line() {
+      any each in result { each.number == number }
+    }
+  }
+
   state.tickets.all_by(it => it.in_line).to_list().map(((number, ticket)) => Customer {
     number,
     errand: index_of(errands, ticket.errand),
@@ -99,9 +184,14 @@ fn expected_arrivals(
   now: Moment,
   until: Moment,
 ) -> List<Customer> {
+  proved require is_numbering(errands, state.errands)
+  claim every each in result { each.is_expected(state, now) }
+
   var arrivals = List<Customer>()
   coming = state.appointments.all_by(it => it.at).after(now).through(until + longest_service)
   for booked in coming.values() {
+    invariant every each in arrivals { each.is_expected(state, now) }
+
     if booked.ticket is not none { continue }
     arrivals.push(Customer {
       number: state.last_number + arrivals.size + 1,
