@@ -17,10 +17,12 @@ pub fn decide(floor: Floor, desk: Size, now: Moment) -> Decision {
 
   claim (result is :nobody) == not any each in floor.line { can_call(floor, desk, now, each) }
 
-  // If an appointment is due, one is called, and none that's due was for an earlier time.
+  // If an appointment is due, one is called, and it's the earliest, and then the first to check in.
   claim every each in floor.line {
     if can_call(floor, desk, now, each) and each.appointment is some(due) and due <= now {
-      result is :call(called) and floor.line[called].appointment is some(at) and at <= due
+      result is :call(called)
+        and floor.line[called].appointment is some(at)
+        and (at, floor.line[called].number) <= (due, each.number)
     }
   }
 
@@ -108,12 +110,12 @@ pub fn decide(floor: Floor, desk: Size, now: Moment) -> Decision {
       or plan.needs(floor, desk, now, none, called)
   }
 
-  // Nobody is called early while a walk-in waits who could be called instead.
-  claim if result is :call(called) and is_early(floor, desk, now, called) {
-    every each in floor.line {
-      if each.appointment is none and can_call(floor, desk, now, each) {
-        plan.is_needed_before(floor, desk, now, none, now + floor.takes[each.errand])
-      }
+  // A walk-in only waits for a due appointment, an earlier walk-in, or an appointment that needs
+  // this counter before they'd be done.
+  claim every each in floor.line {
+    if each.appointment is none and can_call(floor, desk, now, each) {
+      (result is :call(called) and is_ahead(floor.line[called], each, now))
+        or plan.is_needed_before(floor, desk, now, none, now + floor.takes[each.errand])
     }
   }
 
@@ -158,6 +160,11 @@ spec fn can_call(floor: Floor, desk: Size, now: Moment, customer: Customer) -> B
   desk < floor.desks.size
     and floor.desks[desk].handles[customer.errand]
     and not (customer.not_before is some(from) and from > now)
+}
+
+// Whether `customer` is this walk-in, an earlier one, or due for an appointment.
+spec fn is_ahead(customer: Customer, walk_in: Customer, now: Moment) -> Bool {
+  if customer.appointment is some(at) { at <= now } else { customer.number <= walk_in.number }
 }
 
 spec fn is_early(floor: Floor, desk: Size, now: Moment, position: Size) -> Bool {

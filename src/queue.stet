@@ -6,6 +6,7 @@ import ./floor { Floor }
 import ./forecast { Prospect }
 import ./state { Counter, State }
 import ./ticket { Call, Ticket }
+import ./turns
 
 // Walk-ins can fill only half of the line, so they can't lock out an appointment.
 const max_in_line = 2000
@@ -160,6 +161,40 @@ pub type Next = called(Int) | held(Moment) | nobody
 
 // Calls the next customer to an open counter.
 pub fn call_next(edit state: State, counter: Str, now: Moment) -> Next {
+  claim fails == ((old state).number_at(counter) is not none)
+
+  // Whoever is called was ready for it, and their ticket is the only one that changes.
+  claim if succeeds {
+    match result {
+      :called(number) => turns.is_ready(old state, number, counter, now)
+        and turns.was_called(old state, state, number, Call { counter, at: now })
+        and state.tickets.differs_only_at(old state.tickets, number)
+      :held(_) | :nobody => identical(state, old state)
+    }
+  }
+
+  // Someone who is ready for a call, whether their first or their second, gets it unless someone
+  // who is ahead of them does, or an appointment is in their way.
+  claim if succeeds {
+    every mine: Int {
+      if turns.is_ready(old state, mine, counter, now) {
+        result is not :nobody
+          and ((result is :called(number) and turns.is_ahead(old state, number, mine, now))
+            or turns.may_be_passed_over(old state, mine, counter, now))
+      }
+    }
+  }
+
+  // Even then, no later walk-in for the same errand is called.
+  claim if succeeds and result is :called(number) {
+    every mine: Int {
+      if turns.is_ready(old state, mine, counter, now)
+          and turns.are_alike(old state, number, mine) {
+        number <= mine
+      }
+    }
+  }
+
   require_free(state, counter)
   floor = Floor.of(state, now, until: now)
   desk = floor.desks.find_where(each => each.name == counter) else panic("the counter is open")
@@ -194,6 +229,13 @@ pub fn finish(edit state: State, counter: Str, number: Int, now: Moment) {
 }
 
 pub fn miss(edit state: State, counter: Str, number: Int, now: Moment) {
+  claim fails == ((old state).number_at(counter) != number)
+
+  // A first miss puts the ticket back in line, and starts the time that they have to come back.
+  claim if succeeds and (old state).tickets.row(number)?.status is some(:first_call(_)) {
+    state.tickets.row(number)?.status == :missed_once(now)
+  }
+
   var ticket = ticket_at(state, counter, number)
   ticket.miss(now)
   state.tickets.put(number, ticket)

@@ -302,6 +302,25 @@ test "if everyone does as expected, every estimate and place comes true" (steps:
   check_forecast(day_after(steps + busy_steps(seed)))
 }
 
+test "if nobody answers from now on, everyone in line gets a second call, and no more" (seed: u32) {
+  var day = day_after(busy_steps(seed) + [:open(:a, :short, :long), :open(:b, :medium, :long)])
+  var owed = Map.of(day.line, each => (each.number, 2 - each.calls))
+  for _ in 0..120 {
+    for window in Window.all {
+      while day.call(window) is some(person) {
+        owed[person.number] -= 1
+        day.take_step(:miss(window))
+      }
+    }
+
+    day.tick()
+  }
+
+  for number, calls in owed {
+    expect calls == 0 and day.state.ticket(number).status == :closed(:no_show)
+  }
+}
+
 test "a held counter is expected to call someone who comes back and just fits" {
   missed: List<Step> = [:close(:b), :walk_in(:short), :call(:a), :miss(:a)]
   day = day_after(missed + [:walk_in(:long), :book(:long, 4)])
