@@ -106,6 +106,14 @@ pub fn leave(edit state: State, id: Str) {
 // Closes the tickets that are still waiting for a first call, as at the end of the day, and returns
 // how many. Those who are owed a second call keep it.
 pub fn clear(edit state: State) -> Int {
+  // No other ticket changes.
+  claim every number: Int {
+    state.tickets.row(number) == (old state).tickets.row(number)
+      or ((old state).tickets.row(number) is some(was)
+        and was.status is :waiting
+        and state.tickets.row(number) == Ticket { ..was, status: :closed(:turned_away) })
+  }
+
   var turned_away = 0
   for (number, ticket) in state.tickets.all_by(it => it.in_line).to_list() {
     if ticket.status is not :waiting { continue }
@@ -151,6 +159,11 @@ pub fn close_counter(edit state: State, name: Str) {
 // Closes those of a clerk's counters that have no customer, so that estimates stop counting on
 // them.
 pub fn close_free_counters(edit state: State, clerk: Str) {
+  claim every name: Text {
+    state.counters.row(name) == (old state).counters.row(name)
+      or state.tickets.rows_with(it => it.at_counter, name).size() == 0
+  }
+
   for (name, counter) in state.counters.all().to_list() {
     if counter.clerk == clerk and state.number_at(name) is none { state.counters.remove(name) }
   }
@@ -193,6 +206,11 @@ pub fn call_next(edit state: State, counter: Str, now: Moment) -> Next {
         number <= mine
       }
     }
+  }
+
+  // So a walk-in's call leaves nobody in line who has been overtaken.
+  claim if succeeds and result is :called(number) {
+    every other: Int { not turns.is_overtaken(state, other, number, counter, now) }
   }
 
   require_free(state, counter)

@@ -127,39 +127,72 @@ pub State is saved_state.Stored {
   }
 }
 
-// dispatch.stet is proved to choose fairly from the Floor that it's given. These rules test each
-// call against the stored rows instead, so they also cover how that Floor was made.
+// These hold each call to the stored rows, whichever route makes it and however it was chosen.
 fn guard_calls(before: State, after: State, edit tx: Tx) {
   at_right_counter = all_calls(before, after, (_, called, call) => {
     after.counters.get(call.counter) is some(counter) and counter.errands.has(called.errand)
   })
 
-  tx.guard_rule("a call is to an open counter that handles the errand", at_right_counter)
+  kept_at_right_counter =
+    tx.keeps_rule("a call is to an open counter that handles the errand", at_right_counter)
+  proved require kept_at_right_counter
 
   in_ticket_order = all_calls(before, after, (number, called, _) => {
     if called.appointment is not none or called.status is not :first_call(_) { return true }
-    earlier = after.tickets.all_with_key(it => it.in_line, called.errand).before(number).values()
-    not earlier.any(other => other.appointment is none and other.status is :waiting)
+    not after.has_walk_in_before(number, called.errand)
   })
 
-  tx.guard_rule("walk-ins for an errand are first called in ticket order", in_ticket_order)
+  kept_in_ticket_order =
+    tx.keeps_rule("walk-ins for an errand are first called in ticket order", in_ticket_order)
+  proved require kept_in_ticket_order
 
   due_first = all_calls(before, after, (_, called, call) => {
     if called.appointment is not none { return true }
     counter = after.counters.get(call.counter) else return true  // The first rule refuses that.
-    not counter.errands.any(errand => {
-      in_line = after.tickets.all_with_key(it => it.in_line, errand).values()
-      in_line.any(other => other.appointment is some(at) and at <= call.at)
-    })
+    not counter.errands.any(errand => after.has_due_holder(errand, call.at))
   })
 
-  tx.guard_rule("a due appointment goes ahead of any walk-in", due_first)
+  kept_due_first = tx.keeps_rule("a due appointment goes ahead of any walk-in", due_first)
+  proved require kept_due_first
 
   nobody_stranded = after.counters.all_changes(before.counters, (name, _, is_now) => {
     is_now is not none or after.number_at(name) is none
   })
 
-  tx.guard_rule("a counter doesn't close on a customer", nobody_stranded)
+  kept_nobody_stranded = tx.keeps_rule("a counter doesn't close on a customer", nobody_stranded)
+  proved require kept_nobody_stranded
+}
+
+fn State.has_walk_in_before(self, number: Int, errand: Str) -> Bool {
+  claim if result {
+    any earlier: Int {
+      earlier < number
+        and @tickets.row(earlier) is some(other)
+        and other.errand == errand
+        and other.appointment is none
+        and other.status is :waiting
+    }
+  }
+
+  in_line = @tickets.all_with_key(it => it.in_line, errand).to_list()
+  in_line.any(((earlier, other)) => {
+    earlier < number and other.appointment is none and other.status is :waiting
+  })
+}
+
+fn State.has_due_holder(self, errand: Str, now: Moment) -> Bool {
+  claim if result {
+    any number: Int {
+      @tickets.row(number) is some(other)
+        and other.errand == errand
+        and other.is_in_line()
+        and other.appointment is some(at)
+        and at <= now
+    }
+  }
+
+  in_line = @tickets.all_with_key(it => it.in_line, errand).to_list()
+  in_line.any(((_, other)) => other.appointment is some(at) and at <= now)
 }
 
 // Whether `rule` holds for each call that a change made.

@@ -77,3 +77,21 @@ pub spec fn are_alike(state: State, a: Int, b: Int) -> Bool {
     and second.appointment is none
     and first.errand == second.errand
 }
+
+// Whether ticket `number` is still in line though `called` is a walk-in who should have come after
+// it: it's a due appointment that this counter handles, or an earlier walk-in for the same errand
+// who hasn't had a call.
+pub spec fn is_overtaken(
+  state: State,
+  number: Int,
+  called: Int,
+  counter: Str,
+  now: Moment,
+) -> Bool {
+  ticket = state.tickets.row(number) else return false
+  walk_in = state.tickets.row(called) else return false
+  walk_in.appointment is none and match ticket.appointment {
+    some(at) => ticket.is_in_line() and at <= now and handles(state, counter, ticket.errand)
+    none => ticket.status is :waiting and ticket.errand == walk_in.errand and number < called
+  }
+}
