@@ -1,4 +1,6 @@
 // The center at one moment, as plain values: all that choosing a call depends on.
+part proofs/floor
+
 import server/store
 import ./errand { Errand }
 import ./state { State }
@@ -101,10 +103,7 @@ pub fn Floor.of(state: State, now: Moment, until: Moment) -> Floor {
   var line = ticket_holders(state, errands) + expected_arrivals(state, errands, now, until)
   line.sort_by(each => (each.appointment is none, each.appointment else now, each.number))
 
-  var desks = state.counters.all().to_list().map(((name, counter)) => {
-    Desk { name, handles: handled(errands, counter.errands), free_at: free_at(state, name, now) }
-  })
-
+  var desks = open_desks(state, errands, now)
   desks.sort_by(desk => desk.errand_count())
   Floor { line, desks, takes: expected_times(state.errands) }
 }
@@ -162,12 +161,25 @@ fn ticket_holders(state: State, errands: Map<Text, ErrandIndex>) -> List<Custome
     }
   }
 
-  state.tickets.all_by(it => it.in_line).to_list().map(((number, ticket)) => Customer {
-    number,
-    errand: index_of(errands, ticket.errand),
-    appointment: ticket.appointment,
-    not_before: second_call_from(ticket),
+  numbers_in_line(state).map(number => {
+    ticket = state.ticket(number)
+    Customer {
+      number,
+      errand: index_of(errands, ticket.errand),
+      appointment: ticket.appointment,
+      not_before: second_call_from(ticket),
+    }
   })
+}
+
+// These are in order, and each is there once, so two states with the same line give the same list.
+fn numbers_in_line(state: State) -> List<Int> {
+  claim result.strictly_sorted((a, b) => a < b)
+  claim every number: Int {
+    result.has(number) == (state.tickets.row(number) is some(ticket) and ticket.is_in_line())
+  }
+
+  Set.of(state.tickets.all_by(it => it.in_line).keys()).keys().sorted()
 }
 
 // Someone who missed an early call has until their appointment. If that's due, they're called again
@@ -204,9 +216,31 @@ fn expected_arrivals(
   arrivals
 }
 
+fn open_desks(state: State, errands: Map<Text, ErrandIndex>, now: Moment) -> List<Desk> {
+  state.counters.all().to_list().map(((name, counter)) => {
+    Desk { name, handles: handled(errands, counter.errands), free_at: free_at(state, name, now) }
+  })
+}
+
 fn free_at(state: State, counter: Str, now: Moment) -> Moment {
   ticket = state.ticket(state.number_at(counter) else return now)
   call = ticket.current_call() else panic("a ticket that's at a counter has been called")
   ends = call.at + Duration.from_seconds(state.errand(ticket.errand).expected_seconds())
   if ends > now { ends } else { now + overrun }
+}
+
+// Whether two states differ at most in their tickets' ids, estimates and waits.
+pub spec fn is_same_queue(a: State, b: State) -> Bool {
+  identical(a.errands, b.errands)
+    and identical(a.counters, b.counters)
+    and identical(a.appointments, b.appointments)
+    and a.last_number == b.last_number
+    and every number: Int {
+      match (a.tickets.row(number), b.tickets.row(number)) {
+        (some(x), some(y)) =>
+          x.errand == y.errand and x.appointment == y.appointment and x.status == y.status
+        (none, none) => true
+        else => false
+      }
+    }
 }

@@ -11,15 +11,18 @@ pub data Prospect { place: Int, wait_seconds: Int? }
 
 // Returns the prospect of each ticket that's in line, by number, in the order of their calls.
 pub fn prospects(state: State, now: Moment) -> Map<Int, Prospect> {
-  var played = Floor.of(state, now, now + horizon)
-  calls = play(edit played, now, state.last_number)
+  prospects_on(Floor.of(state, now, now + horizon), now, state.last_number)
+}
+
+fn prospects_on(take played: Floor, now: Moment, last_number: Int) -> Map<Int, Prospect> {
+  calls = play(edit played, now, last_number)
 
   // Those who aren't reached come last, in the order that a counter would take them now.
   unreached = played.line.sorted_by(customer => dispatch.turn(customer, now))
 
   var found = Map<Int, Prospect>(), ahead = [0; 100]
   for (customer, at) in calls + unreached.map<Planned>(customer => (customer, none)) {
-    if customer.number > state.last_number { continue }
+    if customer.number > last_number { continue }
     ahead[customer.errand] += 1
     found[customer.number] = Prospect {
       place: ahead[customer.errand],
@@ -33,6 +36,21 @@ pub fn prospects(state: State, now: Moment) -> Map<Int, Prospect> {
 // Returns none if the ticket isn't in line.
 pub fn prospect(state: State, number: Int, now: Moment) -> Prospect? {
   if state.ticket(number).is_in_line() { prospects(state, now).get(number) } else { none }
+}
+
+// Saving an estimate or a wait, or changing an id, doesn't change anyone's prospect.
+proof fn same_prospects(a: State, b: State, now: Moment) {
+  require floor.is_same_queue(a, b)
+  claim if prospects(a, now) returns x and prospects(b, now) returns y { identical(x, y) }
+
+  floor.same_floor(a, b, now, now + horizon)
+}
+
+pub proof fn same_prospect(a: State, b: State, number: Int, now: Moment) {
+  require floor.is_same_queue(a, b)
+  claim if prospect(a, number, now) returns x and prospect(b, number, now) returns y { x == y }
+
+  same_prospects(a, b, now)
 }
 
 // A customer, and when they would be called.

@@ -22,6 +22,13 @@ pub fn require_errand(state: State, errand: Str) {
 // A new ticket's number, and what its holder is told.
 pub type Issued = (Int, Prospect)
 
+// Whether the ticket is stored under this id, with the wait that its holder was told.
+pub spec fn is_saved(state: State, id: Str, issued: Issued) -> Bool {
+  state.tickets.row(issued.0) is some(ticket)
+    and ticket.id == id
+    and ticket.estimated_seconds == issued.1.wait_seconds
+}
+
 // Puts a new ticket in line, and returns its number.
 fn join_line(edit state: State, take ticket: Ticket) -> Int {
   require_errand(state, ticket.errand)
@@ -38,14 +45,20 @@ fn join_line(edit state: State, take ticket: Ticket) -> Int {
 // Saves a new ticket's estimate with it. This has to be the last thing that a change does, so that
 // the forecast sees the state that a look-up will.
 fn save_estimate(edit state: State, number: Int) -> Issued {
+  spec before = state
   ticket = state.ticket(number)
   prospect =
     forecast.prospect(state, number, ticket.issued_at) else panic("a new ticket is in line")
   state.tickets.put(number, Ticket { ..ticket, estimated_seconds: prospect.wait_seconds })
+  proof forecast.same_prospect(before, state, number, before.ticket(number).issued_at)
   (number, prospect)
 }
 
 pub fn walk_in(edit state: State, id: Str, errand: Str, now: Moment) -> Issued {
+  // They're told what a look-up would tell them once the change is complete.
+  claim if succeeds and forecast.prospect(state, result.0, now) returns found { found == result.1 }
+  claim if succeeds { is_saved(state, id, result) }
+
   number = join_line(edit state, Ticket { id, errand, issued_at: now })
   save_estimate(edit state, number)
 }
@@ -78,6 +91,10 @@ pub fn cancel(edit state: State, id: Str) {
 }
 
 pub fn check_in(edit state: State, appointment_id: Str, ticket_id: Str, now: Moment) -> Issued {
+  // They're told what a look-up would tell them once the change is complete.
+  claim if succeeds and forecast.prospect(state, result.0, now) returns found { found == result.1 }
+  claim if succeeds { is_saved(state, ticket_id, result) }
+
   booked = not_checked_in(state, appointment_id)
   if now < booked.at - appointment.max_early {
     fail error.conflict("Check-in opens an hour before the appointment.", code: "too_early")

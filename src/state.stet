@@ -62,6 +62,11 @@ pub fn State.counter(self, name: Str) -> Counter {
 
 // The number of the ticket that a counter has called, and hasn't yet reported on.
 pub fn State.number_at(self, counter: Str) -> Int? {
+  claim every number: Int {
+    (result == number)
+      == (@tickets.row(number)?.current_call() is some(call) and call.counter == counter)
+  }
+
   @tickets.find(it => it.at_counter, counter)?.0
 }
 

@@ -1,15 +1,13 @@
 // The kiosk issues tickets, customers follow them, and a manager clears what's left.
-import error
 import json { Json }
 import server/http { Anyone, Request, Response }
 import server/rate
 import server/rules
 import server/verbs { Verbs }
-import ./forecast
 import ./names { Slug }
 import ./queue
 import ./roles { Kiosk, Manager }
-import ./state { database }
+import ./state { database, State }
 import ./views { HeldTicket }
 
 pub fn add_routes(edit router: http.Router<Text>) {
@@ -24,24 +22,36 @@ data WalkIn is Json { errand: Slug }
 
 fn issue(kiosk: Kiosk, request: Request, walk_in: WalkIn) -> Response {
   database.write(request, kiosk, (state, tx) => {
-    (number, prospect) = queue.walk_in(edit state, tx.new_id(), walk_in.errand, tx.now)
-    http.json_of(201, views.held_ticket(state, number, prospect))
+    http.json_of(201, print_walk_in(edit state, tx.new_id(), walk_in.errand, tx.now))
   })
+}
+
+// A proof can't see into a handler's write, so the claims on a new ticket are on these two.
+fn print_walk_in(edit state: State, id: Str, errand: Str, now: Moment) -> HeldTicket {
+  claim if succeeds and views.look_up(state, result.id, now) returns shown { shown == result }
+  claim if succeeds { views.is_saved(state, result) }
+
+  (number, prospect) = queue.walk_in(edit state, id, errand, now)
+  views.held_ticket(state, number, prospect)
+}
+
+fn print_check_in(edit state: State, booking_id: Str, id: Str, now: Moment) -> HeldTicket {
+  claim if succeeds and views.look_up(state, result.id, now) returns shown { shown == result }
+  claim if succeeds { views.is_saved(state, result) }
+
+  (number, prospect) = queue.check_in(edit state, booking_id, id, now)
+  views.held_ticket(state, number, prospect)
 }
 
 fn check_in(kiosk: Kiosk, request: Request, id: Str) -> Response {
   database.write(request, kiosk, (state, tx) => {
-    (number, prospect) = queue.check_in(edit state, id, tx.new_id(), tx.now)
-    http.json_of(201, views.held_ticket(state, number, prospect))
+    http.json_of(201, print_check_in(edit state, id, tx.new_id(), tx.now))
   })
 }
 
 fn show(_: Anyone, request: Request, id: Str) -> HeldTicket {
   now = Clock.now()
-  database.read(request, state => {
-    (number, _) = error.found(state.tickets.find(it => it.id, id))
-    views.held_ticket(state, number, forecast.prospect(state, number, now))
-  })
+  database.read(request, state => views.look_up(state, id, now))
 }
 
 // Everyone on the center's wifi may share one address.

@@ -1,4 +1,5 @@
 // How tickets look in replies.
+import error
 import format { Flat }
 import json { Json }
 import ./forecast { Prospect }
@@ -56,4 +57,20 @@ pub fn held_ticket(state: State, number: Int, prospect: Prospect?) -> HeldTicket
     place: prospect?.place,
     estimated_wait_seconds: prospect?.wait_seconds,
   }
+}
+
+// What the holder of the ticket with this id sees.
+pub fn look_up(state: State, id: Str, now: Moment) -> HeldTicket {
+  claim succeeds == any number: Int { state.tickets.row(number)?.id == id }
+
+  (number, _) = error.found(state.tickets.find(it => it.id, id))
+  held_ticket(state, number, forecast.prospect(state, number, now))
+}
+
+// Whether the stored ticket, which the reports read, has the id and the wait that are printed on
+// this one.
+pub spec fn is_saved(state: State, printed: HeldTicket) -> Bool {
+  state.tickets.row(printed.ticket.value.number) is some(stored)
+    and stored.id == printed.id
+    and stored.estimated_seconds == printed.estimated_wait_seconds
 }

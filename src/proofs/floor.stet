@@ -1,0 +1,46 @@
+// Why two states with the same queue give the same Floor.
+part of floor
+
+proof fn same_numbers(a: State, b: State) {
+  require is_same_queue(a, b)
+  claim if numbers_in_line(a) returns x and numbers_in_line(b) returns y { x == y }
+
+  if numbers_in_line(a) returns x and numbers_in_line(b) returns y {
+    same_members_sorted(x, y, (m, n) => m < n)
+  }
+}
+
+proof fn same_holders(a: State, b: State, errands: Map<Text, ErrandIndex>) {
+  require is_same_queue(a, b), is_numbering(errands, a.errands)
+  claim if ticket_holders(a, errands) returns x and ticket_holders(b, errands) returns y { x == y }
+
+  same_numbers(a, b)
+}
+
+proof fn same_free_at(a: State, b: State, counter: Str, now: Moment) {
+  require is_same_queue(a, b)
+  claim if free_at(a, counter, now) returns x and free_at(b, counter, now) returns y { x == y }
+}
+
+proof fn same_desks(a: State, b: State, errands: Map<Text, ErrandIndex>, now: Moment) {
+  require is_same_queue(a, b)
+  claim if open_desks(a, errands, now) returns x and open_desks(b, errands, now) returns y {
+    x == y
+  }
+
+  prove every name: Text {
+    if free_at(a, name, now) returns x and free_at(b, name, now) returns y { x == y }
+  } by {
+    same_free_at(a, b, name, now)
+  }
+}
+
+pub proof fn same_floor(a: State, b: State, now: Moment, until: Moment) {
+  require is_same_queue(a, b)
+  claim if Floor.of(a, now, until) returns x and Floor.of(b, now, until) returns y { x == y }
+
+  if errand_indexes(a.errands) returns errands {
+    same_holders(a, b, errands)
+    same_desks(a, b, errands, now)
+  }
+}
