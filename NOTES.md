@@ -45,6 +45,7 @@ None.
   booking's holder comes just on time. A clerk who is told to hold is supposed to ask again at that
   time, or when someone becomes due or is back for a second call. There's no estimate if all that
   wouldn't reach the ticket in 24 hours.
+- If the clock is set back by up to a minute, estimates don't go back past the newest ticket's time.
 - Reports compare the estimate that was given at the kiosk with the time from then until the first
   call. So an appointment's wait includes the time that its holder came early.
 - Nothing ends with the day. Numbers go on rising, and tickets and counters stay open until someone

@@ -13,12 +13,12 @@ Waiting is Json { writes_null = true }
 data Board is Json { called: List<Called>, waiting: List<Waiting> }
 
 fn show(_: Anyone, request: Request) -> Board {
-  now = Clock.now()
+  clock = Clock.now()
   database.read(request, state => Board {
     called: state.counters.all()
       .keys()
       .filter_map(counter => { Called { number: try state.number_at(counter), counter } }),
-    waiting: forecast.prospects(state, now).map((number, prospect) => Waiting {
+    waiting: forecast.prospects(state, state.time_at(clock)).map((number, prospect) => Waiting {
       number,
       errand: state.ticket(number).errand,
       place: prospect.place,

@@ -22,10 +22,13 @@ pub fn require_errand(state: State, errand: Str) {
 // A new ticket's number, and what its holder is told.
 pub type Issued = (Int, Prospect)
 
-// Whether the ticket is stored under this id, with the wait that its holder was told.
-pub spec fn is_saved(state: State, id: Str, issued: Issued) -> Bool {
+// Whether the ticket is stored as the newest, under this id and with the wait that its holder was
+// told.
+pub spec fn is_saved(state: State, id: Str, now: Moment, issued: Issued) -> Bool {
   state.tickets.row(issued.0) is some(ticket)
+    and issued.0 == state.last_number
     and ticket.id == id
+    and ticket.issued_at == now
     and ticket.estimated_seconds == issued.1.wait_seconds
 }
 
@@ -57,7 +60,7 @@ fn save_estimate(edit state: State, number: Int) -> Issued {
 pub fn walk_in(edit state: State, id: Str, errand: Str, now: Moment) -> Issued {
   // They're told what a look-up would tell them once the change is complete.
   claim if succeeds and forecast.prospect(state, result.0, now) returns found { found == result.1 }
-  claim if succeeds { is_saved(state, id, result) }
+  claim if succeeds { is_saved(state, id, now, result) }
 
   number = join_line(edit state, Ticket { id, errand, issued_at: now })
   save_estimate(edit state, number)
@@ -93,7 +96,7 @@ pub fn cancel(edit state: State, id: Str) {
 pub fn check_in(edit state: State, appointment_id: Str, ticket_id: Str, now: Moment) -> Issued {
   // They're told what a look-up would tell them once the change is complete.
   claim if succeeds and forecast.prospect(state, result.0, now) returns found { found == result.1 }
-  claim if succeeds { is_saved(state, ticket_id, result) }
+  claim if succeeds { is_saved(state, ticket_id, now, result) }
 
   booked = not_checked_in(state, appointment_id)
   if now < booked.at - appointment.max_early {

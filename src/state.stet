@@ -70,6 +70,14 @@ pub fn State.number_at(self, counter: Str) -> Int? {
   @tickets.find(it => it.at_counter, counter)?.0
 }
 
+// The time for a read to estimate from. If the clock is set back by up to a minute, the store's
+// time stands still until it catches up. So this does too, or a new ticket would differ from its
+// look-up.
+pub fn State.time_at(self, clock: Moment) -> Moment {
+  newest = @tickets.get(@last_number)?.issued_at else return clock
+  if clock < newest <= clock + 1m { newest } else { clock }
+}
+
 pub const database = saved_state.Database<State>.new()
 
 pub State is saved_state.Stored {

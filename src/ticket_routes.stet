@@ -26,9 +26,17 @@ fn issue(kiosk: Kiosk, request: Request, walk_in: WalkIn) -> Response {
   })
 }
 
-// A proof can't see into a handler's write, so the claims on a new ticket are on these two.
+// A proof can't see into a handler's write, so the claims on a new ticket are on these two. It's
+// just what a look-up gives, even by a clock that has been set back and is behind the store's time.
 fn print_walk_in(edit state: State, id: Str, errand: Str, now: Moment) -> HeldTicket {
-  claim if succeeds and views.look_up(state, result.id, now) returns shown { shown == result }
+  claim every clock: Moment {
+    if succeeds
+        and clock <= now <= clock + 1m
+        and views.look_up(state, result.id, clock) returns shown {
+      shown == result
+    }
+  }
+
   claim if succeeds { views.is_saved(state, result) }
 
   (number, prospect) = queue.walk_in(edit state, id, errand, now)
@@ -36,7 +44,14 @@ fn print_walk_in(edit state: State, id: Str, errand: Str, now: Moment) -> HeldTi
 }
 
 fn print_check_in(edit state: State, booking_id: Str, id: Str, now: Moment) -> HeldTicket {
-  claim if succeeds and views.look_up(state, result.id, now) returns shown { shown == result }
+  claim every clock: Moment {
+    if succeeds
+        and clock <= now <= clock + 1m
+        and views.look_up(state, result.id, clock) returns shown {
+      shown == result
+    }
+  }
+
   claim if succeeds { views.is_saved(state, result) }
 
   (number, prospect) = queue.check_in(edit state, booking_id, id, now)
@@ -50,8 +65,8 @@ fn check_in(kiosk: Kiosk, request: Request, id: Str) -> Response {
 }
 
 fn show(_: Anyone, request: Request, id: Str) -> HeldTicket {
-  now = Clock.now()
-  database.read(request, state => views.look_up(state, id, now))
+  clock = Clock.now()
+  database.read(request, state => views.look_up(state, id, clock))
 }
 
 // Everyone on the center's wifi may share one address.

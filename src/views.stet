@@ -60,11 +60,11 @@ pub fn held_ticket(state: State, number: Int, prospect: Prospect?) -> HeldTicket
 }
 
 // What the holder of the ticket with this id sees.
-pub fn look_up(state: State, id: Str, now: Moment) -> HeldTicket {
+pub fn look_up(state: State, id: Str, clock: Moment) -> HeldTicket {
   claim succeeds == any number: Int { state.tickets.row(number)?.id == id }
 
   (number, _) = error.found(state.tickets.find(it => it.id, id))
-  held_ticket(state, number, forecast.prospect(state, number, now))
+  held_ticket(state, number, forecast.prospect(state, number, state.time_at(clock)))
 }
 
 // Whether the stored ticket, which the reports read, has the id and the wait that are printed on

@@ -76,3 +76,18 @@ test "there's no estimate beyond a day" {
     expect prospect(take_ticket(center.kiosk, "exam")) == (8, none)
   })
 }
+
+// The store's time stands still through a step back of up to a minute, and follows a larger one.
+test "a new ticket, its look-up and the board agree after the clock is set back" {
+  with_center(center => {
+    _ = open(center.ann, "1", ["passport"])
+    _ = take_ticket(center.kiosk, "passport")
+    _ = called(center.ann, "1")
+    move_clock(-each(5s, 59s, 61s, 1h))
+
+    ticket = take_ticket(center.kiosk, "passport")
+    wait = ticket.int_at("estimated_wait_seconds")
+    expect look_up(ticket).int_at("estimated_wait_seconds") == wait
+    expect anonymous().get("/board").int_at("waiting.0.estimated_wait_seconds") == wait
+  })
+}
