@@ -14,6 +14,8 @@ None.
 8. The place and wait on my new ticket are what I'd see if I looked it up that instant.
 9. A counter isn't held while the first early holder whom it could call would be done before anyone
    else's appointment needs it.
+10. Nobody but me, and the kiosk that printed it, is shown my ticket's id. My booking's id and name
+    are shown only to clerks and those above them. Other people's replies don't depend on them.
 
 ## Other rules
 - A walk-in who fits no gap keeps waiting. If a lone counter is booked every 15 minutes, a 20-minute

@@ -32,19 +32,19 @@ pub fn hire(manager: TestClient, name: Str, role: Str) -> TestClient {
 pub data Center { manager: TestClient, kiosk: TestClient, ann: TestClient, bo: TestClient }
 
 // Ann and Bo are clerks. A passport takes 10 minutes, and a stamp takes 2.
-pub fn with_center(scene: fn(Center)) {
-  with_server(() => {
-    manager = hire(log_in("admin"), "mona", "manager")
-    expect offer(manager, "passport", 10).status() == 200
-    expect offer(manager, "stamp", 2).status() == 200
-    scene(Center {
-      manager,
-      kiosk: hire(manager, "door", "kiosk"),
-      ann: hire(manager, "ann", "clerk"),
-      bo: hire(manager, "bo", "clerk"),
-    })
-  })
+pub fn set_up_center() -> Center {
+  manager = hire(log_in("admin"), "mona", "manager")
+  expect offer(manager, "passport", 10).status() == 200
+  expect offer(manager, "stamp", 2).status() == 200
+  Center {
+    manager,
+    kiosk: hire(manager, "door", "kiosk"),
+    ann: hire(manager, "ann", "clerk"),
+    bo: hire(manager, "bo", "clerk"),
+  }
 }
+
+pub fn with_center(scene: fn(Center)) { with_server(() => scene(set_up_center())) }
 
 pub fn take_ticket(kiosk: TestClient, errand: Str) -> Reply {
   kiosk.post("/tickets", json.object().put("errand", errand).finish())
