@@ -115,6 +115,15 @@ pub fn check_in(edit state: State, appointment_id: Str, ticket_id: Str, now: Mom
 
 // The holder of the ticket with this id gives up their place.
 pub fn leave(edit state: State, id: Str) {
+  // It takes a ticket's own id to give it up, and that's enough while it's in line.
+  claim every number: Int {
+    if (old state).tickets.row(number) is some(was) and was.id == id and was.is_in_line() {
+      succeeds and state.tickets.row(number) == Ticket { ..was, status: :closed(:left) }
+    } else {
+      state.tickets.row(number) == (old state).tickets.row(number)
+    }
+  }
+
   (number, ticket) = error.found(state.tickets.find(it => it.id, id))
   if not ticket.is_in_line() {
     fail error.conflict("That ticket isn't waiting.", code: "not_waiting")

@@ -121,6 +121,14 @@ pub State is saved_state.Stored {
     kept_in_steps = tx.keeps_rule("someone who misses a call gets exactly one more", in_steps)
     proved require kept_in_steps
 
+    // Holders have no accounts, so a change that's made by one isn't theirs.
+    left_by_holder = tx.user_id == "" or tickets.all_changes(before.tickets, (_, _, is_now) => {
+      is_now?.status is not some(:closed(:left))
+    })
+
+    kept_left_by_holder = tx.keeps_rule("no account gives up a customer's ticket", left_by_holder)
+    proved require kept_left_by_holder
+
     // Apart from its status, a ticket only ever gains its wait, at the first call.
     as_issued = tickets.all_changes(before.tickets, (_, was, is_now) => {
       (some(earlier), some(later)) = (was, is_now) else return true

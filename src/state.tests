@@ -51,6 +51,13 @@ test "a ticket isn't closed after one miss, or called a third time" {
   expect not may_set(center([walk_in("a", status: :closed(:no_show))]), 1, :waiting)
 }
 
+test "no account gives up a customer's ticket" {
+  before = center([walk_in("a", status: each(Status.waiting, :missed_once(start)))])
+  left = walk_in("a", status: :closed(:left))
+  expect is_allowed(before, "", state => state.tickets.put(1, left))
+  expect not is_allowed(before, "ann", state => state.tickets.put(1, left))
+}
+
 test "a ticket's estimate and wait are never rewritten" {
   before = center([walk_in("a", status: :first_call(at_1))])
   served = walk_in("a", status: :closed(:served))

@@ -27,6 +27,14 @@ test "a ticket is read and given up by its id, and not by its number" {
   })
 }
 
+test "a holder can give up their ticket at a kiosk that's signed in" {
+  with_center(center => {
+    ticket = take_ticket(center.kiosk, "passport")
+    expect center.kiosk.delete("/tickets/{ticket.text_at("id")}").status() == 204
+    expect status_of(ticket) == "left"
+  })
+}
+
 fn press(kiosk: TestClient, i: Int) -> Reply {
   take_ticket(kiosk.with_header("idempotency-key", "press-{i}"), "stamp")
 }
