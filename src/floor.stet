@@ -2,6 +2,7 @@
 part proofs/floor
 
 import server/store
+import ./appointment { Appointment }
 import ./errand { Errand }
 import ./state { State }
 import ./ticket { Ticket }
@@ -63,6 +64,21 @@ pub spec fn Floor.shows(self, state: State, now: Moment) -> Bool {
     }
 }
 
+// Whether the line has someone for the time and errand of each booking that's expected up to `end`.
+pub spec fn has_bookings(line: [Customer], state: State, now: Moment, end: Moment) -> Bool {
+  every id: Text {
+    if state.appointments.row(id) is some(booked)
+        and booked.ticket is none
+        and now < booked.at <= end {
+      any each in line { each.is_for(state, booked) }
+    }
+  }
+}
+
+spec fn Customer.is_for(self, state: State, booked: Appointment) -> Bool {
+  @appointment == booked.at and slug_at(state.errands, @errand) == booked.errand
+}
+
 pub spec fn slug_at(errands: Errands, index: Int) -> Text? { errands.entries().get(index)?.0 }
 
 pub spec fn Customer.is_holder(self, state: State) -> Bool {
@@ -98,6 +114,15 @@ pub fn Floor.of(state: State, now: Moment, until: Moment) -> Floor {
   }
 
   claim result.shows(state, now)
+
+  // Each open counter is there once, and so a plan can't use one twice.
+  claim is_permutation(
+    result.desks.map(desk => desk.name),
+    state.counters.entries().map(((name, _)) => name),
+  )
+
+  // No booking is left out that a service which begins by `until` could run into.
+  claim has_bookings(result.line, state, now, until + 240m)
 
   errands = errand_indexes(state.errands)
   var line = ticket_holders(state, errands) + expected_arrivals(state, errands, now, until)
@@ -198,22 +223,30 @@ fn expected_arrivals(
 ) -> List<Customer> {
   proved require is_numbering(errands, state.errands)
   claim every each in result { each.is_expected(state, now) }
+  claim has_bookings(result, state, now, until + longest_service)
 
-  var arrivals = List<Customer>()
-  coming = state.appointments.all_by(it => it.at).after(now).through(until + longest_service)
-  for booked in coming.values() {
-    invariant every each in arrivals { each.is_expected(state, now) }
+  bookings =
+    bookings_between(state, now, until + longest_service).filter(each => each.ticket is none)
+  List.filled_by(bookings.size, i => Customer {
+    number: state.last_number + i + 1,
+    errand: index_of(errands, bookings[i].errand),
+    appointment: bookings[i].at,
+    not_before: bookings[i].at,
+  })
+}
 
-    if booked.ticket is not none { continue }
-    arrivals.push(Customer {
-      number: state.last_number + arrivals.size + 1,
-      errand: index_of(errands, booked.errand),
-      appointment: booked.at,
-      not_before: booked.at,
-    })
+// The bookings after `now` and up to `end`, in order of time.
+fn bookings_between(state: State, now: Moment, end: Moment) -> List<Appointment> {
+  claim every booked in result { booked.at > now }
+  claim every booked in result {
+    any id: Text { state.appointments.row(id) == booked }
   }
 
-  arrivals
+  claim every id: Text {
+    if state.appointments.row(id) is some(booked) and now < booked.at <= end { result.has(booked) }
+  }
+
+  state.appointments.all_by(it => it.at).after(now).through(end).values()
 }
 
 fn open_desks(state: State, errands: Map<Text, ErrandIndex>, now: Moment) -> List<Desk> {
