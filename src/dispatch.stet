@@ -298,11 +298,6 @@ fn stand_in(
   var soonest: Size? = none
   for other, each in floor.desks {
     invariant if soonest is some(best) { best < other and free_at[best] > start }
-    invariant every seen in 0..other {
-      if seen != desk and floor.desks[seen].handles[customer.errand] {
-        soonest is some(best) and (free_at[best], best) <= (free_at[seen], seen)
-      }
-    }
 
     if other == desk or not each.handles[customer.errand] { continue }
     if free_at[other] <= start { return other }

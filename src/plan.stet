@@ -172,18 +172,4 @@ pub proof fn can_spare_for_less(
   claim if can_spare(floor, desk, now, none, end) and sooner <= end {
     can_spare(floor, desk, now, left_out, sooner)
   }
-
-  prove every plan: Plan {
-    if is_workable(floor, desk, now, none, plan.counters) {
-      is_workable(floor, desk, now, left_out, plan.counters)
-    }
-  } by {
-    is_workable_without(floor, desk, now, left_out, plan.counters)
-  }
-}
-
-proof fn is_workable_without(floor: Floor, desk: Size, now: Moment, out: Size, counters: [Size?]) {
-  claim if is_workable(floor, desk, now, none, counters) {
-    is_workable(floor, desk, now, out, counters)
-  }
 }

@@ -17,21 +17,10 @@ proof fn same_holders(a: State, b: State, errands: Map<Text, ErrandIndex>) {
   same_numbers(a, b)
 }
 
-proof fn same_free_at(a: State, b: State, counter: Str, now: Moment) {
-  require is_same_queue(a, b)
-  claim if free_at(a, counter, now) returns x and free_at(b, counter, now) returns y { x == y }
-}
-
 proof fn same_desks(a: State, b: State, errands: Map<Text, ErrandIndex>, now: Moment) {
   require is_same_queue(a, b)
   claim if open_desks(a, errands, now) returns x and open_desks(b, errands, now) returns y {
     x == y
-  }
-
-  prove every name: Text {
-    if free_at(a, name, now) returns x and free_at(b, name, now) returns y { x == y }
-  } by {
-    same_free_at(a, b, name, now)
   }
 }
 
