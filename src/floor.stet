@@ -104,6 +104,17 @@ pub spec fn Desk.is_counter(self, state: State) -> Bool {
   }
 }
 
+// Whether this desk is free now if it has nobody, and otherwise once its customer has had their
+// errand's expected time, or in a minute if they already have.
+pub spec fn Desk.is_free_as_expected(self, state: State, now: Moment) -> Bool {
+  number = state.number_at(@name) else return @free_at == now
+  ticket = state.tickets.row(number) else return false
+  call = ticket.current_call() else return false
+  errand = state.errands.row(ticket.errand) else return false
+  ends = call.at + Duration.from_seconds(errand.expected_seconds())
+  @free_at == if ends > now { ends } else { now + 1m }
+}
+
 // The floor as it is now, with the bookings that matter to any call up to `until`.
 pub fn Floor.of(state: State, now: Moment, until: Moment) -> Floor {
   claim result.is_in_order()
@@ -114,6 +125,7 @@ pub fn Floor.of(state: State, now: Moment, until: Moment) -> Floor {
   }
 
   claim result.shows(state, now)
+  claim every desk in result.desks { desk.is_free_as_expected(state, now) }
 
   // Each open counter is there once, and so a plan can't use one twice.
   claim is_permutation(
