@@ -32,6 +32,11 @@ pub spec fn is_saved(state: State, id: Str, now: Moment, issued: Issued) -> Bool
     and ticket.estimated_seconds == issued.1.wait_seconds
 }
 
+// Whether the errand is offered, and fewer than `limit` people are in line.
+pub spec fn has_room(state: State, errand: Str, limit: Int) -> Bool {
+  state.errands.row(errand) is not none and state.tickets.all_by(it => it.in_line).count() < limit
+}
+
 // Puts a new ticket in line, and returns its number.
 fn join_line(edit state: State, take ticket: Ticket) -> Int {
   require_errand(state, ticket.errand)
@@ -61,6 +66,7 @@ pub fn walk_in(edit state: State, id: Str, errand: Str, now: Moment) -> Issued {
   // They're told what a look-up would tell them once the change is complete.
   claim if succeeds and forecast.prospect(state, result.0, now) returns found { found == result.1 }
   claim if succeeds { is_saved(state, id, now, result) }
+  claim succeeds == has_room(old state, errand, 1000)
 
   number = join_line(edit state, Ticket { id, errand, issued_at: now })
   save_estimate(edit state, number)
@@ -97,6 +103,21 @@ pub fn check_in(edit state: State, appointment_id: Str, ticket_id: Str, now: Mom
   // They're told what a look-up would tell them once the change is complete.
   claim if succeeds and forecast.prospect(state, result.0, now) returns found { found == result.1 }
   claim if succeeds { is_saved(state, ticket_id, now, result) }
+
+  // A holder who comes in time is only refused by a full line, or if they've already checked in.
+  claim succeeds
+    == ((old state).appointments.row(appointment_id) is some(booking)
+      and booking.ticket is none
+      and booking.at - 1h <= now <= booking.at + 15m
+      and has_room(old state, booking.errand, 2000))
+
+  // Their ticket has the booking's errand and time, and the booking is used up.
+  claim if succeeds and (old state).appointments.row(appointment_id) is some(booking) {
+    state.tickets.row(result.0) is some(issued)
+      and issued.errand == booking.errand
+      and issued.appointment == booking.at
+      and state.appointments.row(appointment_id) == Appointment { ..booking, ticket: result.0 }
+  }
 
   booked = not_checked_in(state, appointment_id)
   if now < booked.at - appointment.max_early {
