@@ -68,28 +68,55 @@ Customers have no accounts. A ticket's `id` is their secret, which the kiosk can
 
 ## What's proved, and what isn't
 
-**Proved of the choice of whom to call,** given the line, the counters and the expected times:
-- A walk-in isn't called ahead of an earlier one for the same errand who could be called instead.
-- If a due appointment can be called at this counter, one is, and it's the earliest.
-- A counter only gets errands that it handles. It's only left idle, with someone to call, for an
-  appointment that it handles, and when none of them would be done by then.
-- If a walk-in would run into an appointment that the counter handles, another counter for it is
-  expected to be free by then. That there are enough of them for several appointments is only tested.
-- The same goes for someone who is called early, and any appointment that's earlier than theirs.
-- A counter isn't held if the first early holder whom it could call would be done before anyone
-  else's appointment needs it. Finding the appointment that needs it is only tested, against a plain
-  model.
+The proofs take the store library's word for how it keeps rows, and don't rule out a panic, which
+fails one request and saves nothing. Times in them are expected times, and a real service may run
+over.
 
-**Proved of every change that's saved,** taking the store library's word for how it keeps rows:
+**Proved of every change that's saved,** whichever route makes it (src/state.stet):
+- Walk-ins for an errand get their first calls in ticket order.
+- A counter doesn't call a walk-in while a due appointment that it handles is in line.
+- A call is to an open counter that handles the errand, and a counter doesn't close on a customer.
 - After a first missed call, a ticket can only be called again or given up. It's a no-show only after
-  its second call, and never gets a third. That the second call does come is only tested.
+  its second call, and never gets a third. No account can give it up.
 - No ticket is removed, no number is used twice, and a saved estimate is never rewritten.
 
-**Checked on every call before it's saved:** ticket order, due appointments first, the right errand,
-and one customer at a counter. These use the stored rows, so they also cover reading the line from
-the store, which is otherwise only tested.
+**Proved of the choice of whom to call** (src/dispatch.stet and `queue.call_next`):
+- If a due appointment can be called at this counter, one is, and it's the earliest.
+- A walk-in who is ready for a call gets it when a free counter for their errand asks, unless a due
+  appointment or an earlier walk-in does, or an appointment needs the counter before they'd be done.
+- Both of those hold for a second call too, from two minutes after a walk-in's miss, or from an
+  appointment's time. No proof says that a clerk will ask, or that a gap will come.
+- A walk-in is only called if the other counters are enough, together, for all the appointments that
+  this one handles and that begin before they'd be done.
+- So is an early holder, for everyone else's appointments, whether earlier, at the same time or
+  later. The exception is a counter that their own appointment is the first to need. That one goes to
+  them even if a booking after theirs has no other.
+- A counter is only held for an appointment that needs it, and when nobody whom it could call would
+  be done by then. It isn't held if the first early holder whom it could call would be done before
+  anyone else's appointment needs it.
+- "Needs" means what NOTES.md says, as written out in src/plan.stet. Where counters differ, a
+  cleverer arrangement might spare one that's held. That none would if they're alike is only tested.
+- The choice is made from the stored line, bookings, counters and expected times (src/floor.stet).
+  That it counts each ticket and booking exactly once is only tested.
 
-**Only tested:** estimates and places (on generated days, they come true to the second when everyone
-does as expected), that a new ticket says what a look-up or the board would, service times, the
-reports, check-in, who may use each route, clerks calling at the same time, and that a ticket
-outlasts a crash or a power loss.
+**Proved of a ticket** (src/queue.stet and src/ticket_routes.stet):
+- A walk-in gets one if the errand is offered and the line has room. A booking's holder also has to
+  come in time, and not have checked in already. Nobody else gets one.
+- A new ticket says just what a look-up at that instant would, including its place and wait, and that
+  wait is the one that's saved.
+- It takes a ticket's own id to give it up, and that's enough while it's in line.
+
+Those two lists are about the functions that the routes call. That the routes pass them the right
+values and send their answers is only tested.
+
+**Checked at run time, before each change is saved:** no two tickets have the same id or are at the
+same counter, only its clerk or a manager changes a counter, and the limits on errands and counters.
+
+**Only tested:**
+- Estimates and places. On generated days, they come true to the second when everyone does as
+  expected, and the board agrees with each new ticket.
+- That a ticket's id, and a booking's id and name, stay private. Scenes are played twice, with
+  different secrets, and other people's replies have to match. For ids, that compares the status and
+  body on every route but those for accounts. Nothing compares how long a reply takes.
+- Service times, the reports, booking, who may use each route, clerks calling at the same time, and
+  that a ticket outlasts a crash or a power loss.
