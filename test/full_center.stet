@@ -1,10 +1,17 @@
 // Fills the built server to its limits, tries the costly routes, and then kills it and checks that
-// the line is still there. Then it fills another with early holders and missed calls. It's given
-// the program's path in PROGRAM, and its address in URL.
+// the line is still there. Then it fills others in the ways that cost the most. It's given the
+// program's path in PROGRAM, and its address in URL.
 import exec
 import json
 import settings
+import tasks
 import web
+import server/rules
+import server/saved_state
+import /src/errand { Errand }
+import /src/queue
+import /src/state { Counter, database }
+import /src/ticket { Ticket }
 
 const password = "a long password"
 const errands = 100
@@ -118,9 +125,9 @@ fn try_booked_day() {
   stop(server)
 }
 
-// The slowest shape that we know for a forecast. Every counter is held for a burst of bookings that
-// comes after 949 others, an early holder wouldn't be done by then, and each walk-in is about to
-// come back for a second call. A check-in is refused if its forecast takes a second.
+// Every counter is held for a burst of bookings that comes after 949 others, an early holder
+// wouldn't be done by then, and each walk-in is about to come back for a second call. A check-in is
+// refused if its forecast takes a second.
 fn try_early_day() {
   server = start("early")
   api = log_in()
@@ -148,7 +155,57 @@ fn try_early_day() {
   stop(server)
 }
 
+// Saves 500 walk-ins for e0 who missed their calls over one minute, and 499 for e2, whose
+// clerks have been clicking through it. By requests, that would take the whole minute.
+fn save_missed_calls(folder: Path) {
+  with saved_state.Store = database.open_in(folder) {
+    now = Clock.now()
+    database.change(rules.no_caller(), (state, tx) => {
+      state.errands.put("e0", Errand("e0", 240))
+      state.errands.put("e1", Errand("e1", 1))
+      state.errands.put("e2", Errand { name: "e2", minutes: 1, recent: [2] })
+      state.counters.put("0", Counter { clerk: "ann", errands: ["e0"] })
+      for i in 0..999 {
+        errand = if i < 500 { "e0" } else { "e2" }
+        state.last_number += 1
+        state.tickets.insert(state.last_number, Ticket { id: tx.new_id(), errand, issued_at: now })
+      }
+    })
+
+    for number in 1..=500 {
+      at = now - 90s + 120ms * number
+      _ = database.change(rules.no_caller(), (state, _) => queue.call_next(edit state, "0", at))
+      database.change(rules.no_caller(), (state, _) => queue.miss(edit state, "0", number, at))
+    }
+  }
+}
+
+// As above, but only 42 counters are held. The others make calls while the walk-ins come back, and
+// any call might free a held counter.
+fn try_returns_among_calls() {
+  save_missed_calls("returns")
+  server = start("returns")
+  api = log_in()
+  now = Clock.now()
+  for i in 0..949 { _ = book(api, now + 30m + 1500ms * i) }
+  for _ in 0..counters { _ = book(api, now + 230m) }
+  for i in 0..42 {
+    _ = send(api, "PUT", "/counters/{i}", `{"errands":["e0","e1"]}`, 200)
+  }
+
+  for i in 42..counters {
+    _ = send(api, "PUT", "/counters/{i}", `{"errands":["e2"]}`, 200)
+    _ = send(api, "POST", "/counters/{i}/call", "", 200)
+    _ = tasks.sleep(250ms)  // so that their calls come at different times
+  }
+
+  check_in(api, book(api, now + 29m, errand: "e0"), 201)
+  _ = numbers_in_line(api)
+  stop(server)
+}
+
 fn main() {
   try_booked_day()
   try_early_day()
+  try_returns_among_calls()
 }
