@@ -11,6 +11,11 @@ pub data Prospect { place: Int, wait_seconds: Int? }
 
 // Returns the prospect of each ticket that's in line, by number, in the order of their calls.
 pub fn prospects(state: State, now: Moment) -> Map<Int, Prospect> {
+  // A decision reads the whole floor, so there's no time for one for each customer at each counter.
+  tested claim if Floor.of(state, now, now + 24h) returns found {
+    dispatch.decide.calls.size <= 2 * (found.line.size + found.desks.size) + 500
+  }
+
   prospects_on(Floor.of(state, now, now + horizon), now, state.last_number)
 }
 
