@@ -47,6 +47,8 @@ None.
   booking's holder comes just on time. A clerk who is told to hold is supposed to ask again at that
   time, or when someone becomes due or is back for a second call. There's no estimate if all that
   wouldn't reach the ticket in 24 hours.
+- So that the kiosk stays prompt, an estimate supposes at most 400 asks that come early and end in a
+  hold. After those, a held clerk only asks early for someone who is due or would be done in time.
 - If the clock is set back by up to a minute, estimates don't go back past the newest ticket's time.
 - Reports compare the estimate that was given at the kiosk with the time from then until the first
   call. So an appointment's wait includes the time that its holder came early.

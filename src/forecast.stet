@@ -5,6 +5,9 @@ import ./state { State }
 
 const horizon = 24h
 
+// How often a forecast wakes a resting counter only to hold it. After that, holds run their course.
+const max_vain_asks = 400
+
 // `place` counts from 1, among those who hold a ticket for the same errand. `wait_seconds` is none
 // if the open counters wouldn't reach the ticket within the horizon.
 pub data Prospect { place: Int, wait_seconds: Int? }
@@ -68,7 +71,7 @@ type Planned = (Customer, Moment?)
 // counter at every event would take seconds on a full day.
 fn play(edit played: Floor, start: Moment, last_number: Int) -> List<Planned> {
   end = start + horizon
-  var calls = List<Planned>(), now = start
+  var calls = List<Planned>(), now = start, vain_asks = 0
   var asks_at = played.desks.map(desk => desk.free_at)
   var calls_when_held: List<Size?> = List.filled(played.desks.size, none)
   var tickets_left = played.line.count(customer => {
@@ -81,7 +84,8 @@ fn play(edit played: Floor, start: Moment, last_number: Int) -> List<Planned> {
       if played.desks[desk].free_at > now { continue }
 
       // A hold's time stays right until someone is called.
-      needed_at: Moment? = if calls_when_held[desk] == calls.size { asks_at[desk] } else { none }
+      hold_stands = calls_when_held[desk] == calls.size or vain_asks >= max_vain_asks
+      needed_at: Moment? = if hold_stands { asks_at[desk] } else { none }
       if asks_at[desk] > now
           and not news.any(each => might_call(played, desk, now, each, needed_at)) {
         continue
@@ -97,6 +101,7 @@ fn play(edit played: Floor, start: Moment, last_number: Int) -> List<Planned> {
           played.desks[desk].free_at
         }
         :hold(until) => {
+          if asks_at[desk] > now { vain_asks += 1 }
           calls_when_held[desk] = calls.size
           until
         }

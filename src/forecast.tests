@@ -53,9 +53,15 @@ fn crowded_center(seed: u32) -> State {
   state
 }
 
-test "a crowded center's forecast has everyone, and takes few decisions" (seeds: [u32; 4]) {
-  for seed in seeds {
-    crowded = crowded_center(seed)
-    expect prospects(crowded, now).size == crowded.last_number
-  }
+fn check_center(seed: u32) {
+  crowded = crowded_center(seed)
+  expect prospects(crowded, now).size == crowded.last_number
+}
+
+test "a crowded center's forecast has everyone, and takes few decisions" (seed: u32) {
+  check_center(seed)
+}
+
+test "so does one where walk-ins come back to held counters among many calls" {
+  check_center(60_000_000)
 }
