@@ -121,7 +121,8 @@ pub fn decide(floor: Floor, desk: Size, now: Moment) -> Decision {
 
   first = choose(floor, desk, now, none) else return :nobody
   if floor.line[first].is_due(now) { return :call(first) }
-  needed = first_need(floor, desk, now, reach_of(floor, desk, now)) else return :call(first)
+  first_done_at = now + floor.takes[floor.line[first].errand]
+  needed = first_need(floor, desk, now, first_done_at) else return :call(first)
   if choose(floor, desk, now, needed) is some(fitting) {
     spec ends = now + floor.takes[floor.line[fitting].errand]
     proof plan.can_spare_for_less(floor, desk, now, needed.at, fitting, ends)
@@ -257,21 +258,6 @@ fn first_need(floor: Floor, desk: Size, now: Moment, end: Moment, left_out: Size
   }
 
   none
-}
-
-// When this counter's longest errand would end, if it began now.
-fn reach_of(floor: Floor, desk: Size, now: Moment) -> Moment {
-  require desk < floor.desks.size
-  claim every errand, takes in floor.takes {
-    if floor.desks[desk].handles[errand] { now + takes <= result }
-  }
-
-  var reach = now
-  for errand, takes in floor.takes {
-    if floor.desks[desk].handles[errand] { reach = max(reach, now + takes) }
-  }
-
-  reach
 }
 
 // Of the counters other than `desk` that handle this customer, returns the first that's free by
