@@ -8,6 +8,7 @@ import tasks
 import web
 import server/rules
 import server/saved_state
+import /src/appointment { Appointment }
 import /src/errand { Errand }
 import /src/queue
 import /src/state { Counter, database }
@@ -204,8 +205,36 @@ fn try_returns_among_calls() {
   stop(server)
 }
 
+// Saves 300 full days of bookings for e1 that nobody came for.
+fn save_lapsed_bookings(folder: Path) {
+  with saved_state.Store = database.open_in(folder) {
+    for day in 1..=300 {
+      database.change(rules.no_caller(), (state, tx) => {
+        state.errands.put("e1", Errand("e1", 1))
+        for i in 0..1000 {
+          at = tx.now - 24h * day + 1s * i
+          state.appointments.insert(tx.new_id(), Appointment { errand: "e1", at, name: "Lee" })
+        }
+      })
+    }
+  }
+}
+
+fn try_old_errand() {
+  save_lapsed_bookings("old")
+  server = start("old")
+  api = log_in()
+  _ = send(api, "DELETE", "/errands/e1", "", 204)
+  for _ in send(api, "GET", "/appointments", "", 200).at("appointments").items() {
+    panic("a booking has outlived its errand")
+  }
+
+  stop(server)
+}
+
 fn main() {
   try_booked_day()
   try_early_day()
   try_returns_among_calls()
+  try_old_errand()
 }
