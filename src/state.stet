@@ -85,7 +85,7 @@ pub State is saved_state.Stored {
 
   fn rules(before: State, after: State, edit tx: Tx) {
     // A new table won't compile until it's listed here. Give it a rule, or write `name: _`.
-    State { errands, counters, appointments: _, tickets, last_number } = after
+    State { errands, counters, appointments, tickets, last_number } = after
 
     tx.guard_rule(
       "there are at most 100 errands",
@@ -98,6 +98,11 @@ pub State is saved_state.Stored {
       counters.size() <= max(50, before.counters.size()),
       message: "Too many counters are open.",
     )
+
+    // Past bookings pile up without limit, and a change that takes a second is refused.
+    few_deleted = before.appointments.size() - appointments.size() <= 10_000
+    kept_few_deleted = tx.keeps_rule("a change deletes at most 10,000 bookings", few_deleted)
+    proved require kept_few_deleted
 
     own_counter =
       counters.all_old_rows(before.counters, counter => roles.may_work(tx, counter.clerk))

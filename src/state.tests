@@ -103,3 +103,17 @@ test "a counter doesn't close on a customer" {
   before = center([walk_in("a", status: :first_call(at_1))])
   expect not is_allowed(before, "ann", state => state.counters.remove("1"))
 }
+
+test "a change deletes at most 10,000 bookings" {
+  var before = center([])
+  for i in 0..=10_000 {
+    before.appointments.insert("{i}", Appointment { errand: "stamp", at: start, name: "Lee" })
+  }
+
+  count = each(10_000, 10_001)
+  may_delete = is_allowed(before, "ann", state => {
+    for i in 0..count { state.appointments.remove("{i}") }
+  })
+
+  expect may_delete == (count == 10_000)
+}
