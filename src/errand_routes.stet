@@ -48,6 +48,10 @@ fn offer(manager: Manager, request: Request, errand: Slug, offer: Offer) -> Resp
 }
 
 fn withdraw(manager: Manager, request: Request, errand: Slug) -> Response {
+  while queue.has_backlog(database.state(), errand) {
+    database.change(manager, (state, tx) => queue.delete_lapsed(edit state, errand, tx.now))
+  }
+
   database.write(request, manager, (state, tx) => {
     queue.withdraw_errand(edit state, errand, tx.now)
     http.empty(204)

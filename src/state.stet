@@ -27,13 +27,13 @@ pub TicketIndexes is store.Indexes<Int, Ticket> {
 
 pub data AppointmentIndexes {
   at: store.Index<Moment>,
-  unused: store.Index<Text>,  // by errand, until its holder checks in
+  unused: store.Index<(Text, Moment)>,  // by errand and time, until its holder checks in
 }
 
 pub AppointmentIndexes is store.Indexes<Text, Appointment> {
   fn add_keys(edit self, _id: Text, row: Appointment) {
     @at.add(row.at)
-    if row.ticket is none { @unused.add(row.errand) }
+    if row.ticket is none { @unused.add((row.errand, row.at)) }
   }
 }
 

@@ -12,7 +12,6 @@ import /src/appointment { Appointment }
 import /src/errand { Errand }
 import /src/queue
 import /src/state { Counter, database }
-import /src/ticket { Ticket }
 
 const password = "a long password"
 const errands = 100
@@ -160,19 +159,24 @@ fn try_early_day() {
 // clerks have been clicking through it. By requests, that would take the whole minute.
 fn save_missed_calls(folder: Path) {
   with saved_state.Store = database.open_in(folder) {
-    now = Clock.now()
-    database.change(rules.no_caller(), (state, tx) => {
+    database.change(rules.no_caller(), (state, _) => {
       state.errands.put("e0", Errand("e0", 240))
       state.errands.put("e1", Errand("e1", 1))
       state.errands.put("e2", Errand { name: "e2", minutes: 1, recent: [2] })
-      state.counters.put("0", Counter { clerk: "ann", errands: ["e0"] })
-      for i in 0..999 {
-        errand = if i < 500 { "e0" } else { "e2" }
-        state.last_number += 1
-        state.tickets.insert(state.last_number, Ticket { id: tx.new_id(), errand, issued_at: now })
-      }
     })
 
+    for i in 0..999 {
+      errand = if i < 500 { "e0" } else { "e2" }
+      database.change(rules.no_caller(), (state, tx) => {
+        _ = queue.walk_in(edit state, tx.new_id(), errand, tx.now - 1h)
+      })
+    }
+
+    database.change(rules.no_caller(), (state, _) => {
+      state.counters.put("0", Counter { clerk: "ann", errands: ["e0"] })
+    })
+
+    now = Clock.now()
     for number in 1..=500 {
       at = now - 90s + 120ms * number
       _ = database.change(rules.no_caller(), (state, _) => queue.call_next(edit state, "0", at))
@@ -220,10 +224,22 @@ fn save_lapsed_bookings(folder: Path) {
   }
 }
 
+fn oldest_booking(api: web.Client) -> Text {
+  send(api, "GET", "/appointments", "", 200).at("appointments").item(0).at("id").text()
+}
+
 fn try_old_errand() {
   save_lapsed_bookings("old")
   server = start("old")
   api = log_in()
+
+  // A withdrawal that's refused deletes nothing.
+  oldest = oldest_booking(api)
+  booked = book(api, Clock.now() + 1h)
+  _ = send(api, "DELETE", "/errands/e1", "", 409)
+  if oldest_booking(api) != oldest { panic("a booking is lost") }
+
+  _ = send(api, "DELETE", "/appointments/{booked.at("id").text()}", "", 204)
   _ = send(api, "DELETE", "/errands/e1", "", 204)
   for _ in send(api, "GET", "/appointments", "", 200).at("appointments").items() {
     panic("a booking has outlived its errand")
