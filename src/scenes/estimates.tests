@@ -91,3 +91,13 @@ test "a new ticket, its look-up and the board agree after the clock is set back"
     expect anonymous().get("/board").int_at("waiting.0.estimated_wait_seconds") == wait
   })
 }
+
+test "a service isn't expected to take longer because the clock is set back" {
+  with_center(center => {
+    _ = open(center.ann, "1", ["passport"])
+    _ = take_ticket(center.kiosk, "passport")
+    _ = called(center.ann, "1")
+    move_clock(-1h)
+    expect prospect(take_ticket(center.kiosk, "passport")) == (1, 10)
+  })
+}

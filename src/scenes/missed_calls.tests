@@ -38,3 +38,16 @@ test "a walk-in has two minutes to come back, and is then ahead of later tickets
     expect status_of(first) == "served"
   })
 }
+
+test "a second call still comes once a fast clock is put right" {
+  with_center(center => {
+    move_clock(240h)
+    for _ in 0..2 { _ = take_ticket(center.kiosk, "stamp") }
+    _ = open(center.ann, "1", ["stamp"])
+    _ = miss(center.ann, "1", called(center.ann, "1"))
+    move_clock(-each(1h, 240h))
+
+    move_clock(2m)
+    expect called(center.ann, "1") == 1
+  })
+}
