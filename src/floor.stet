@@ -127,6 +127,14 @@ pub fn Floor.of(state: State, now: Moment, until: Moment) -> Floor {
   claim result.shows(state, now)
   claim every desk in result.desks { desk.is_free_as_expected(state, now) }
 
+  // Whatever the clock said when a call or a miss was saved, no walk-in is kept from their second
+  // call for long, and no counter is expected to be busy for longer than a whole service.
+  claim every each in result.line {
+    if each.appointment is none and each.not_before is some(from) { from <= now + 4m }
+  }
+
+  claim every desk in result.desks { desk.free_at <= now + 240m }
+
   // Each open counter is there once, and so a plan can't use one twice.
   claim is_permutation(
     result.desks.map(desk => desk.name),
