@@ -50,6 +50,8 @@ None.
 - So that the kiosk stays prompt, an estimate supposes at most 400 asks that come early and end in a
   hold. After those, a held clerk only asks early for someone who is due or would be done in time.
 - If the clock is set back by up to a minute, estimates don't go back past the newest ticket's time.
+  If it's set back to before a call, that service is expected to take its whole time from now. If
+  it's set back to over two minutes before a walk-in's miss, they can be called again at once.
 - Reports compare the estimate that was given at the kiosk with the time from then until the first
   call. So an appointment's wait includes the time that its holder came early.
 - Nothing ends with the day. Numbers go on rising, and tickets and counters stay open until someone

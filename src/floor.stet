@@ -54,10 +54,10 @@ pub spec fn Floor.is_in_order(self) -> Bool {
 pub spec fn Floor.shows(self, state: State, now: Moment) -> Bool {
   (every number: Int {
     if state.tickets.row(number) is some(ticket) and ticket.is_in_line() {
-      any each in @line { each.number == number and each.is_holder(state) }
+      any each in @line { each.number == number and each.is_holder(state, now) }
     }
   })
-    and (every each in @line { each.is_holder(state) or each.is_expected(state, now) })
+    and (every each in @line { each.is_holder(state, now) or each.is_expected(state, now) })
     and (every desk in @desks { desk.is_counter(state) })
     and every index, (_, errand) in state.errands.entries() {
       index < 100 and @takes[index] == Duration.from_seconds(errand.expected_seconds())
@@ -81,12 +81,12 @@ spec fn Customer.is_for(self, state: State, booked: Appointment) -> Bool {
 
 pub spec fn slug_at(errands: Errands, index: Int) -> Text? { errands.entries().get(index)?.0 }
 
-pub spec fn Customer.is_holder(self, state: State) -> Bool {
+pub spec fn Customer.is_holder(self, state: State, now: Moment) -> Bool {
   state.tickets.row(@number) is some(ticket)
     and ticket.is_in_line()
     and slug_at(state.errands, @errand) == ticket.errand
     and @appointment == ticket.appointment
-    and @not_before == second_call_from(ticket)
+    and @not_before == second_call_from(ticket, now)
 }
 
 pub spec fn Customer.is_expected(self, state: State, now: Moment) -> Bool {
@@ -105,13 +105,14 @@ pub spec fn Desk.is_counter(self, state: State) -> Bool {
 }
 
 // Whether this desk is free now if it has nobody, and otherwise once its customer has had their
-// errand's expected time, or in a minute if they already have.
+// errand's expected time, or in a minute if they already have. If the clock has been set back to
+// before their call, they have all of that time to go.
 pub spec fn Desk.is_free_as_expected(self, state: State, now: Moment) -> Bool {
   number = state.number_at(@name) else return @free_at == now
   ticket = state.tickets.row(number) else return false
   call = ticket.current_call() else return false
   errand = state.errands.row(ticket.errand) else return false
-  ends = call.at + Duration.from_seconds(errand.expected_seconds())
+  ends = min(call.at, now) + Duration.from_seconds(errand.expected_seconds())
   @free_at == if ends > now { ends } else { now + 1m }
 }
 
@@ -145,7 +146,7 @@ pub fn Floor.of(state: State, now: Moment, until: Moment) -> Floor {
   claim has_bookings(result.line, state, now, until + 240m)
 
   errands = errand_indexes(state.errands)
-  var line = ticket_holders(state, errands) + expected_arrivals(state, errands, now, until)
+  var line = ticket_holders(state, errands, now) + expected_arrivals(state, errands, now, until)
   line.sort_by(each => (each.appointment is none, each.appointment else now, each.number))
 
   var desks = open_desks(state, errands, now)
@@ -197,9 +198,9 @@ fn index_of(errands: Map<Text, ErrandIndex>, slug: Str) -> ErrandIndex {
   errands.get(slug) else panic("an errand that's in use is never removed")
 }
 
-fn ticket_holders(state: State, errands: Map<Text, ErrandIndex>) -> List<Customer> {
+fn ticket_holders(state: State, errands: Map<Text, ErrandIndex>, now: Moment) -> List<Customer> {
   proved require is_numbering(errands, state.errands)
-  claim every each in result { each.is_holder(state) }
+  claim every each in result { each.is_holder(state, now) }
   claim every number: Int {
     if state.tickets.row(number) is some(ticket) and ticket.is_in_line() {
       any each in result { each.number == number }
@@ -212,7 +213,7 @@ fn ticket_holders(state: State, errands: Map<Text, ErrandIndex>) -> List<Custome
       number,
       errand: index_of(errands, ticket.errand),
       appointment: ticket.appointment,
-      not_before: second_call_from(ticket),
+      not_before: second_call_from(ticket, now),
     }
   })
 }
@@ -229,9 +230,12 @@ fn numbers_in_line(state: State) -> List<Int> {
 
 // Someone who missed an early call has until their appointment. If that's due, they're called again
 // at once, since no walk-in may go ahead of them.
-fn second_call_from(ticket: Ticket) -> Moment? {
+fn second_call_from(ticket: Ticket, now: Moment) -> Moment? {
   :missed_once(missed_at) = ticket.status else return none
-  ticket.appointment else (missed_at + time_to_return)
+  if ticket.appointment is some(at) { return at }
+
+  // After the clock is set back that far, there's no telling how long ago the miss was.
+  if missed_at > now + time_to_return { none } else { missed_at + time_to_return }
 }
 
 // Once a booking's time has come, no counter waits for a holder who hasn't.
@@ -278,7 +282,7 @@ fn open_desks(state: State, errands: Map<Text, ErrandIndex>, now: Moment) -> Lis
 fn free_at(state: State, counter: Str, now: Moment) -> Moment {
   ticket = state.ticket(state.number_at(counter) else return now)
   call = ticket.current_call() else panic("a ticket that's at a counter has been called")
-  ends = call.at + Duration.from_seconds(state.errand(ticket.errand).expected_seconds())
+  ends = min(call.at, now) + Duration.from_seconds(state.errand(ticket.errand).expected_seconds())
   if ends > now { ends } else { now + overrun }
 }
 

@@ -4,13 +4,15 @@ import ./state { State }
 import ./ticket { Call }
 
 // Whether this counter handles the ticket's errand, and its holder is waiting for a first call, or
-// has missed one and had their time to come back.
+// has missed one and had their time to come back. A walk-in's time is also up if the clock has been
+// set back to over two minutes before their miss.
 pub spec fn is_ready(state: State, number: Int, counter: Str, now: Moment) -> Bool {
   state.tickets.row(number) is some(ticket)
     and handles(state, counter, ticket.errand)
     and match ticket.status {
       :waiting => true
       :missed_once(missed_at) => (ticket.appointment else (missed_at + 2m)) <= now
+        or (ticket.appointment is none and missed_at > now + 2m)
       :first_call(_) | :second_call(_) | :closed(_) => false
     }
 }

@@ -10,9 +10,11 @@ proof fn same_numbers(a: State, b: State) {
   }
 }
 
-proof fn same_holders(a: State, b: State, errands: Map<Text, ErrandIndex>) {
+proof fn same_holders(a: State, b: State, errands: Map<Text, ErrandIndex>, now: Moment) {
   require is_same_queue(a, b), is_numbering(errands, a.errands)
-  claim if ticket_holders(a, errands) returns x and ticket_holders(b, errands) returns y { x == y }
+  claim if ticket_holders(a, errands, now) returns x and ticket_holders(b, errands, now) returns y {
+    x == y
+  }
 
   same_numbers(a, b)
 }
@@ -29,7 +31,7 @@ pub proof fn same_floor(a: State, b: State, now: Moment, until: Moment) {
   claim if Floor.of(a, now, until) returns x and Floor.of(b, now, until) returns y { x == y }
 
   if errand_indexes(a.errands) returns errands {
-    same_holders(a, b, errands)
+    same_holders(a, b, errands, now)
     same_desks(a, b, errands, now)
   }
 }
