@@ -251,6 +251,22 @@ pub type Next = called(Int) | held(Moment) | nobody
 pub fn call_next(edit state: State, counter: Str, now: Moment) -> Next {
   claim fails == ((old state).number_at(counter) is not none)
 
+  // The answer is this counter's decision on the floor as it's stored. So all that's proved of
+  // those two holds here, such as that a walk-in leaves counters for the appointments.
+  claim if succeeds and Floor.of(old state, now, now) returns stored {
+    any asking, each in stored.desks {
+      each.name == counter
+        and (if dispatch.decide(stored, asking, now) returns decision {
+          match decision {
+            :call(position) =>
+              result is :called(number) and stored.line.get(position)?.number == number
+            :hold(until) => result == :held(until)
+            :nobody => result is :nobody
+          }
+        })
+    }
+  }
+
   // Whoever is called was ready for it, and their ticket is the only one that changes.
   claim if succeeds {
     match result {
