@@ -155,6 +155,11 @@ pub State is saved_state.Stored {
 
 // These hold each call to the stored rows, whichever route makes it and however it was chosen.
 fn guard_calls(before: State, after: State, edit tx: Tx) {
+  // Who is due goes by the call's time, so a stale one would let a walk-in past them.
+  on_time = all_calls(before, after, (_, _, call) => call.at == tx.now)
+  kept_on_time = tx.keeps_rule("a call is saved with the time that it's made", on_time)
+  proved require kept_on_time
+
   at_right_counter = all_calls(before, after, (_, called, call) => {
     after.counters.get(call.counter) is some(counter) and counter.errands.has(called.errand)
   })

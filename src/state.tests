@@ -70,6 +70,12 @@ test "a ticket's estimate and wait are never rewritten" {
   }
 }
 
+test "a call is saved with the time that it's made" {
+  off_by = each(-1ms, 0s, 1ms)
+  call = Call { counter: "1", at: start + off_by }
+  expect may_set(center([walk_in("a")]), 1, :first_call(call)) == (off_by == 0s)
+}
+
 test "a call is to an open counter that handles the errand" {
   before = center([walk_in("a"), walk_in("b", "passport")])
   expect may_set(before, 1, :first_call(at_1))

@@ -179,7 +179,10 @@ fn save_missed_calls(folder: Path) {
     now = Clock.now()
     for number in 1..=500 {
       at = now - 90s + 120ms * number
-      _ = database.change(rules.no_caller(), (state, _) => queue.call_next(edit state, "0", at))
+      _ = database.change(
+        rules.no_caller(),
+        (state, tx) => queue.call_next(edit state, "0", tx.now),
+      )
       database.change(rules.no_caller(), (state, _) => queue.miss(edit state, "0", number, at))
     }
   }
