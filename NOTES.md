@@ -1,7 +1,22 @@
 # Notes
 
 ## Open questions
-None.
+The first two only arise where counters handle different errands. src/dispatch.tests ends with them.
+1. Should a counter be held for an errand that it doesn't handle? Say counter 1 does passports, and
+   counter 2 does passports and visas, at 10 minutes each. There's a passport booked for 10:05 and a
+   visa for 10:06. At 10:00, counter 1 calls a walk-in, since counter 2 can take the passport. The
+   visa is then 9 minutes late. Holding counter 1 would let both be on time, at the walk-in's cost,
+   but changes what "needs" means in rules 5 and 9.
+2. Should appointments be shared out by the best arrangement, and not in today's fixed order? Today
+   a counter can be held that could have been spared, and an early holder can get the only counter
+   for a later booking, who could have been on time. The best arrangement would also have to tell a
+   free counter to leave a due appointment for another.
+3. Should a look-up be allowed to be a second or so old? Each one plays the queue forward, as rule 8
+   asks. With a full line and 50 counters, four cores answer about 175 a second. Past that, look-ups
+   and the board get 503, and anyone who can reach the service can cause it. The kiosk and the clerks
+   carry on. A limit for each address would hit everyone on the center's wifi together.
+4. How far ahead may a clerk book, and how long should past bookings and their names be kept? There's
+   no limit on either, so one clerk's account could fill the server's memory and stop new tickets.
 
 ## Rules that must always hold
 1. Nobody who walked in after me for the same errand gets their first call before I get mine.

@@ -68,7 +68,9 @@ fn harms_nobody(floor: Floor, customer: Customer) -> Bool {
   can_serve(floor, floor.desks[1..], others)
 }
 
-test "a walk-in is only called if all the appointments can still be on time" (seeds: [u32; 32]) {
+test "a counter for every errand only calls a walk-in if all appointments can be on time" (
+  seeds: [u32; 32],
+) {
   for seed in seeds {
     floor = crowded_floor(seed)
     if decide(floor, 0, now) is :call(called) and floor.line[called].appointment is none {
@@ -125,4 +127,33 @@ test "an early holder doesn't get the only counter for a booking at the same tim
 test "an early holder gets the counter that's kept for them, though a later booking has no other" {
   floor = floor_of([holder(1, 2, 5m), booking(2, 0, each(5m, 8m))], [desk_for([0, 2])])
   expect decide(floor, 0, now) == :call(0)
+}
+
+// The rest are NOTES.md's open questions about counters that differ. They record today's answers.
+
+fn walk_in(number: Int, errand: Int) -> Customer {
+  Customer { number, errand, appointment: none, not_before: none }
+}
+
+test "a walk-in's call can make an appointment late that its counter doesn't handle" {
+  booked = [booking(2, 2, 5m), booking(3, 1, 6m)].list()
+  floor = floor_of(booked + [walk_in(1, 2)], [desk_for([2]), desk_for([1, 2])])
+  expect decide(floor, 0, now) == :call(2)
+  expect can_serve(floor, floor.desks, booked) and not harms_nobody(floor, floor.line[2])
+}
+
+test "an early holder's call can make a later booking late that could have been on time" {
+  booked = [booking(2, 1, 4m), holder(1, 2, 5m), booking(3, 0, 9m)].list()
+  floor = floor_of(booked, [desk_for([0, 1, 2]), desk_for([1, 2])])
+  expect decide(floor, 0, now) == :call(1)
+  expect can_serve(floor, floor.desks, booked) and not harms_nobody(floor, floor.line[1])
+}
+
+test "a counter can be held though another arrangement would spare it" {
+  floor = floor_of(
+    [booking(2, 1, 5m), booking(3, 0, 6m), walk_in(1, 2)],
+    [desk_for([0, 1, 2]), desk_for([0, 1]), desk_for([1, 2])],
+  )
+
+  expect decide(floor, 0, now) == :hold(now + 6m) and harms_nobody(floor, floor.line[2])
 }

@@ -34,9 +34,9 @@ pub spec fn begins_at(floor: Floor, now: Moment, ahead: [Size?], desk: Int) -> M
   max(free_after(floor, now, ahead, desk), start_of(floor, now, ahead.size))
 }
 
-// Whether nobody is the worse for doing without `desk`. Each appointment that it handles begins on
-// time at another counter, which has finished all its earlier ones. Those that it doesn't handle
-// take up a counter too, if any can serve them. Only the one at `left_out` may go without.
+// Whether each appointment that `desk` handles begins on time at another counter, which has
+// finished all its earlier ones. Those that it doesn't handle take up a counter too, if any can
+// serve them, but they may begin late. Only the one at `left_out` may go without.
 pub spec fn is_workable(
   floor: Floor,
   desk: Size,
