@@ -38,7 +38,8 @@ The first two only arise where counters handle different errands. src/dispatch.t
 - A due appointment goes ahead of every walk-in, for any errand, at each counter that handles its
   errand. Other counters carry on.
 - Check-in runs from an hour before an appointment until 15 minutes after. Later than that, its
-  holder needs a walk-in ticket.
+  holder needs a walk-in ticket. So does one whose ticket was given up or turned away, since a
+  booking gives only one.
 - A walk-in who misses a call has two minutes to come back. They're then ahead of later tickets, at
   any counter that handles their errand.
 - A booking isn't refused because others are at the same time, since nobody knows yet which counters

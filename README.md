@@ -74,11 +74,15 @@ over.
 
 **Proved of every change that's saved,** whichever route makes it (src/state.stet):
 - Walk-ins for an errand get their first calls in ticket order.
-- A counter doesn't call a walk-in while a due appointment that it handles is in line.
+- A counter doesn't call a walk-in while a due appointment that it handles is in line. That
+  goes by the time at which the call is made.
 - A call is to an open counter that handles the errand, and a counter doesn't close on a customer.
 - After a first missed call, a ticket can only be called again or given up. It's a no-show only after
-  its second call, and never gets a third. No account can give it up.
+  its second call, and never gets a third.
+- No change that's made in an account's name gives a ticket up. Anyone who has its id can, and that
+  includes whoever issued it.
 - No ticket is removed, no number is used twice, and a saved estimate is never rewritten.
+- No change deletes more than 10,000 bookings.
 
 **Proved of the choice of whom to call** (src/dispatch.stet and `queue.call_next`):
 - If a due appointment can be called at this counter, one is, and it's the earliest.
@@ -87,7 +91,8 @@ over.
 - Both of those hold for a second call too, from two minutes after a walk-in's miss, or from an
   appointment's time. No proof says that a clerk will ask, or that a gap will come.
 - A walk-in is only called if the other counters are enough, together, for all the appointments that
-  this one handles and that begin before they'd be done.
+  this one handles and that begin before they'd be done. One that it doesn't handle can still be
+  made late, if its own counter has to stand in for this one.
 - So is an early holder, for everyone else's appointments, whether earlier, at the same time or
   later. The exception is a counter that their own appointment is the first to need. That one goes to
   them even if a booking after theirs has no other.
@@ -98,6 +103,8 @@ over.
   cleverer arrangement might spare one that's held. That none would if they're alike is only tested.
 - The choice is made from the stored line, bookings, counters and expected times (src/floor.stet).
   That it counts each ticket and booking exactly once is only tested.
+- However far the clock is set back, a walk-in's time to come back ends within four minutes, and no
+  counter is expected to be busy for longer than its customer's whole service.
 
 **Proved of a ticket** (src/queue.stet and src/ticket_routes.stet):
 - A walk-in gets one if the errand is offered and the line has room. A booking's holder also has to
@@ -115,8 +122,11 @@ same counter, only its clerk or a manager changes a counter, and the limits on e
 **Only tested:**
 - Estimates and places. On generated days, they come true to the second when everyone does as
   expected, and the board agrees with each new ticket.
+- That estimates stay quick. On generated crowds, one takes at most two decisions for each customer
+  and counter, and 500 more. A script runs the built server on the slowest days that we know.
 - That a ticket's id, and a booking's id and name, stay private. Scenes are played twice, with
   different secrets, and other people's replies have to match. For ids, that compares the status and
   body on every route but those for accounts. Nothing compares how long a reply takes.
-- Service times, the reports, booking, who may use each route, clerks calling at the same time, and
-  that a ticket outlasts a crash or a power loss.
+- Service times, actual waits and the reports, booking, finishing, clearing the queue, withdrawing an
+  errand, who may use each route, clerks calling at the same time, and that a ticket outlasts a crash
+  or a power loss.
