@@ -157,7 +157,7 @@ fn first_early(floor: Floor, desk: Size, now: Moment) -> Size? {
   none
 }
 
-spec fn can_call(floor: Floor, desk: Size, now: Moment, customer: Customer) -> Bool {
+pub spec fn can_call(floor: Floor, desk: Size, now: Moment, customer: Customer) -> Bool {
   desk < floor.desks.size
     and floor.desks[desk].handles[customer.errand]
     and not (customer.not_before is some(from) and from > now)

@@ -4,6 +4,7 @@ import ./appointment { Appointment }
 import ./dispatch
 import ./floor { Floor }
 import ./forecast { Prospect }
+import ./plan
 import ./state { Counter, State }
 import ./ticket { Call, Ticket }
 import ./turns
@@ -307,6 +308,46 @@ pub fn call_next(edit state: State, counter: Str, now: Moment) -> Next {
   require_free(state, counter)
   floor = Floor.of(state, now, until: now)
   desk = floor.desks.find_where(each => each.name == counter) else panic("the counter is open")
+
+  // An appointment on the floor that this desk handles is a stored one that the counter handles.
+  prove every each in floor.line {
+    every end: Moment {
+      if each.appointment is some(at) and at < end and floor.desks[desk].handles[each.errand] {
+        turns.has_appointment(state, counter, now, end)
+      }
+    }
+  }
+
+  // So a walk-in whom the decision keeps waiting for one may be passed over.
+  prove every each in floor.line {
+    if each.appointment is none
+        and plan.is_needed_before(floor, desk, now, none, now + floor.takes[each.errand]) {
+      turns.may_be_passed_over(state, each.number, counter, now)
+    }
+  }
+
+  // Whoever is ready by their stored ticket is someone on the floor whom this desk can call.
+  prove every mine: Int {
+    if turns.is_ready(state, mine, counter, now) {
+      any each in floor.line {
+        each.number == mine
+          and each.is_holder(state, now)
+          and dispatch.can_call(floor, desk, now, each)
+      }
+    }
+  }
+
+  // Each errand has just one index.
+  prove every a in floor.line {
+    every b in floor.line {
+      if a.is_holder(state, now)
+          and b.is_holder(state, now)
+          and turns.are_alike(state, a.number, b.number) {
+        a.errand == b.errand
+      }
+    }
+  }
+
   number = match dispatch.decide(floor, desk, now) {
     :call(position) => floor.line[position].number
     :hold(until) => return :held(until)
