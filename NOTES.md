@@ -1,22 +1,7 @@
 # Notes
 
 ## Open questions
-The first two only arise where counters handle different errands. src/dispatch.tests ends with them.
-1. Should a counter be held for an errand that it doesn't handle? Say counter 1 does passports, and
-   counter 2 does passports and visas, at 10 minutes each. There's a passport booked for 10:05 and a
-   visa for 10:06. At 10:00, counter 1 calls a walk-in, since counter 2 can take the passport. The
-   visa is then 9 minutes late. Holding counter 1 would let both be on time, at the walk-in's cost,
-   but changes what "needs" means in rules 5 and 9.
-2. Should appointments be shared out by the best arrangement, and not in today's fixed order? Today
-   a counter can be held that could have been spared, and an early holder can get the only counter
-   for a later booking, who could have been on time. The best arrangement would also have to tell a
-   free counter to leave a due appointment for another.
-3. Should a look-up be allowed to be a second or so old? Each one plays the queue forward, as rule 8
-   asks. With a full line and 50 counters, four cores answer about 175 a second. Past that, look-ups
-   and the board get 503, and anyone who can reach the service can cause it. The kiosk and the clerks
-   carry on. A limit for each address would hit everyone on the center's wifi together.
-4. How far ahead may a clerk book, and how long should past bookings and their names be kept? There's
-   no limit on either, so one clerk's account could fill the server's memory and stop new tickets.
+None.
 
 ## Rules that must always hold
 1. Nobody who walked in after me for the same errand gets their first call before I get mine.
@@ -31,6 +16,12 @@ The first two only arise where counters handle different errands. src/dispatch.t
    else's appointment needs it.
 10. Nobody but me, and the kiosk that printed it, is shown my ticket's id. My booking's id and name
     are shown only to clerks and those above them. Other people's replies don't depend on them.
+11. No walk-in ticket is issued while we're closed, and no booking is made for a time when we're
+    closed.
+12. Unless I asked for it anyway, the wait printed on my walk-in ticket ends before closing.
+13. The end of a day takes away nobody's second call, and nothing that belongs to the new day.
+
+Until a manager sets the hours, we never close and no day ends.
 
 ## Other rules
 - A walk-in who fits no gap keeps waiting. If a lone counter is booked every 15 minutes, a 20-minute
@@ -58,6 +49,10 @@ The first two only arise where counters handle different errands. src/dispatch.t
 - An appointment needs a counter if no other is expected to be free for it on time. That's found by
   handing appointments out in order of time, to the counters with the fewest errands first, and not
   by trying every arrangement. A service that has run over is expected to end in a minute.
+- So where counters handle different errands, one can be held that could have been spared, and an
+  early holder can get the only counter for a later booking. A counter is never held for an errand
+  that it doesn't handle, though its walk-in can make such an appointment late. src/dispatch.tests
+  ends with an example of each.
 - A booking keeps a counter whether or not its holder has checked in, but only until its time.
 - An estimate supposes that the open counters stay open, everyone answers their call, and every
   booking's holder comes just on time. A clerk who is told to hold is supposed to ask again at that
@@ -65,15 +60,39 @@ The first two only arise where counters handle different errands. src/dispatch.t
   wouldn't reach the ticket in 24 hours.
 - So that the kiosk stays prompt, an estimate supposes at most 400 asks that come early and end in a
   hold. After those, a held clerk only asks early for someone who is due or would be done in time.
+- A look-up is always fresh, and plays the queue forward. With a full line and 50 counters, four
+  cores answer about 175 a second. Past that, look-ups and the board get 503, and anyone who can
+  reach the service can cause it. The kiosk and the clerks carry on.
+- A booking can be any distance ahead, and is kept with its name however old it is. So one clerk's
+  account could fill the server's memory and stop new tickets.
 - If the clock is set back by up to a minute, estimates don't go back past the newest ticket's time.
   If it's set back to before a call, that service is expected to take its whole time from now. If
   it's set back to over two minutes before a walk-in's miss, they can be called again at once.
 - Reports compare the estimate that was given at the kiosk with the time from then until the first
   call. So an appointment's wait includes the time that its holder came early.
-- Nothing ends with the day. Numbers go on rising, and tickets and counters stay open until someone
-  closes them. Clearing the queue turns away checked-in appointments too, but spares those who are
-  owed a second call.
+- Clearing the queue turns away checked-in appointments too, but spares those who are owed a second
+  call.
 - Removing a clerk closes their free counters. A manager has to finish and close a busy one.
 - An errand can't be withdrawn while a counter, an open ticket or a booking that can still be used
   has it. Withdrawing it deletes its lapsed bookings, and leaves its tickets in the reports.
 - A forgotten password can't be reset. Someone of a higher role removes the account and adds it again.
+
+### Hours, and the end of the day
+- We're open from `open` until just before `close`. Each is the first moment of that day when the
+  zone's clocks show it or later. So a time that the clocks skip is the moment that they jump, one
+  that they repeat is the first of the two, and hours that are skipped whole aren't an opening.
+- A weekday that's null is closed, like one that's left out.
+- After `unknown_errand` and `queue_full`, a walk-in is refused with the first that fits of `closed`,
+  `no_counter` and `unlikely_today`. `anyway` lifts the last two. A refusal uses no number.
+- Check-in, calls and estimates ignore the hours, so clerks go on serving the line after closing.
+- A booking for a time when we're closed gets `outside_hours`, if nothing else refuses it.
+- Changing the hours cancels nothing. A booking is counted and marked as outside them until its time
+  comes, even if its holder has checked in.
+- At each midnight in the zone, open day or not, free counters close, and tickets that are waiting
+  for a first call are turned away, unless their appointment is at or after that midnight. Busy
+  counters, their customers and those owed a second call stay, and numbers go on rising.
+- That happens within a minute of midnight, or of starting, and goes by the latest midnight if the
+  service was stopped for several. It spares tickets issued and counters opened since then. Setting a
+  counter's errands counts as opening it. Whether it's free is judged when the day is ended.
+- Setting the hours never ends a day, even in a new zone, and doesn't call off an end that's due.
+- If the clock is set back, days end at its midnights from then on, even one that has passed before.

@@ -129,7 +129,7 @@ test "an early holder gets the counter that's kept for them, though a later book
   expect decide(floor, 0, now) == :call(0)
 }
 
-// The rest are NOTES.md's open questions about counters that differ. They record today's answers.
+// The rest are the limits that NOTES.md states for counters that differ.
 
 fn walk_in(number: Int, errand: Int) -> Customer {
   Customer { number, errand, appointment: none, not_before: none }
