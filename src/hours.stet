@@ -40,7 +40,7 @@ pub type Dates = Map<Date, Shift?> where it.size <= 400, "must have at most 400 
 pub data Hours { zone: Text, week: Week, dates: Dates = Map() }
 
 // Hours whose zone has been looked up. That's slow, so keep one of these for a loop.
-pub type Calendar { hours: Hours, zone: Zone }
+pub type Calendar { pub readonly hours: Hours, zone: Zone }
 
 pub fn Calendar.new(take hours: Hours) -> Calendar {
   found = tzdata.load(hours.zone) else panic("only a known zone is saved")

@@ -12,6 +12,7 @@ import ./appointment_routes
 import ./board_routes
 import ./counter_routes
 import ./errand_routes
+import ./hours_routes
 import ./report_routes
 import ./roles { Role }
 import ./state { database }
@@ -20,6 +21,7 @@ import ./ticket_routes
 fn add_routes(edit router: http.Router<Text>) {
   accounts.add_routes(edit router)
   errand_routes.add_routes(edit router)
+  hours_routes.add_routes(edit router)
   ticket_routes.add_routes(edit router)
   counter_routes.add_routes(edit router)
   appointment_routes.add_routes(edit router)

@@ -3,6 +3,7 @@ import server/saved_state { Tx }
 import server/store
 import ./appointment { Appointment }
 import ./errand { Errand }
+import ./hours { Calendar, Hours }
 import ./roles
 import ./ticket { Call, Ticket }
 
@@ -44,7 +45,11 @@ pub type State {
     store.Table(),
   pub tickets: store.Table<Int, Ticket, store.InMemory, TicketIndexes> = store.Table(),
   pub last_number: Int = 0,
+  pub hours: store.Table<Int, Hours> = store.Table(),
 }
+
+// The hours are a table's only row, since every change copies the other kinds of field.
+pub const hours_key = 0
 
 pub State is store.Tables
 
@@ -59,6 +64,9 @@ pub fn State.errand(self, slug: Str) -> Errand {
 pub fn State.counter(self, name: Str) -> Counter {
   @counters.get(name) else panic("the caller found that the counter is open")
 }
+
+// Returns none until a manager sets the hours.
+pub fn State.calendar(self) -> Calendar? { Calendar(try @hours.get(hours_key)) }
 
 // The number of the ticket that a counter has called, and hasn't yet reported on.
 pub fn State.number_at(self, counter: Str) -> Int? {
@@ -85,7 +93,7 @@ pub State is saved_state.Stored {
 
   fn rules(before: State, after: State, edit tx: Tx) {
     // A new table won't compile until it's listed here. Give it a rule, or write `name: _`.
-    State { errands, counters, appointments, tickets, last_number } = after
+    State { errands, counters, appointments, tickets, last_number, hours: _ } = after
 
     tx.guard_rule(
       "there are at most 100 errands",

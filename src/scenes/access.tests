@@ -4,7 +4,8 @@ import server/access_test { Customer }
 import server/request_search
 import server/scenarios { anonymous, move_clock }
 import ./steps {
-  book, called, check_in, finish, hire, log_in, miss, offer, open, take_ticket, with_server,
+  book, called, check_in, finish, hire, log_in, miss, offer, office_hours, open, take_ticket,
+  with_server,
 }
 
 with scenarios
@@ -15,6 +16,7 @@ fn set_up_team(name: Str) -> Customer {
   manager = hire(admin, "{name}-manager", "manager")
   clerk = hire(manager, "{name}-clerk", "clerk")
   kiosk = hire(manager, "{name}-kiosk", "kiosk")
+  _ = manager.put("/hours", office_hours())
   _ = offer(manager, name, 5)
   _ = offer(manager, "{name}-spare", 5)
   _ = open(clerk, name, [name])
@@ -30,8 +32,10 @@ fn set_up_team(name: Str) -> Customer {
   Customer {
     people: [manager, clerk, kiosk],
     refused: [
-      (kiosk, "/* except {for_everyone} /errands"),
-      (clerk, "/* except {for_everyone} /errands /counters/* /appointments/*"),
+      (kiosk, "/* except {for_everyone} /errands /hours"),
+      (clerk, "/* except {for_everyone} /errands /hours /counters/* /appointments/*"),
+      (kiosk, "PUT /hours"),
+      (clerk, "PUT /hours"),
     ],
   }
 }
@@ -42,6 +46,7 @@ test "each role is refused the routes that aren't for it" {
     :shared("/*"),
     :shared_reply("GET /board"),
     :shared_reply("GET /errands"),
+    :shared_reply("GET /hours"),
   ])
 }
 

@@ -1,6 +1,7 @@
 // Helpers for the tests that run the real server, on a simulated network, disk and clock.
 import json
-import server/scenarios { Reply, TestClient, anonymous, as_user, checkpoint, move_clock }
+import time
+import server/scenarios { Reply, TestClient, anonymous, as_user, checkpoint, main_host, move_clock }
 import ../main
 
 pub fn with_server(scene: fn()) {
@@ -96,4 +97,33 @@ pub fn book_at(clerk: TestClient, errand: Str, at: Moment) -> Reply {
 
 pub fn check_in(kiosk: TestClient, booked: Reply) -> Reply {
   kiosk.post("/appointments/{booked.text_at("id")}/check-in", "")
+}
+
+const nine_to_five = `{"open":"09:00","close":"17:00"}`
+
+// Monday to Friday, from 09:00 to 17:00.
+pub fn office_hours(dates: Str = `{}`, zone: Str = "Europe/Berlin") -> Text {
+  week = ["mon", "tue", "wed", "thu", "fri"].map(day => "\"{day}\":{nine_to_five}").join(",")
+  "\{\"zone\":\"{zone}\",\"week\":\{{week}},\"dates\":{dates}}"
+}
+
+// A time in Berlin on this day of March 2027, before the clocks go forward. The 1st is a Monday.
+pub fn march(day: Int, shown: Str) -> Moment {
+  date = time.Date.of(2027, 3, day) else panic("that's a date")
+  date.at(time.TimeOfDay.parse(shown) else panic("that's a time")) - 1h
+}
+
+pub fn set_clock(to: Moment) { move_clock(to - from_now(0s)) }
+
+// A center with office hours, where Ann opens counter 1 for passports at 08:00 on Monday. Its clock
+// only moves when it's set.
+pub fn with_hours(scene: fn(Center)) {
+  with_server(() => {
+    main_host().set_clock_speed(0)
+    set_clock(march(1, "08:00"))
+    center = set_up_center()
+    expect center.manager.put("/hours", office_hours()).status() == 200
+    expect open(center.ann, "1", ["passport"]).status() == 200
+    scene(center)
+  })
 }
