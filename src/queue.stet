@@ -64,14 +64,56 @@ fn save_estimate(edit state: State, number: Int) -> Issued {
   (number, prospect)
 }
 
-pub fn walk_in(edit state: State, id: Str, errand: Str, now: Moment) -> Issued {
+// Whether no hours are set, or we're open and a wait of that long would end before we close.
+pub spec fn ends_before_closing(state: State, now: Moment, wait_seconds: Int?) -> Bool {
+  calendar = state.calendar() else return true
+  calendar.closes_at(now) is some(closing)
+    and wait_seconds is some(wait)
+    and now + Duration.from_seconds(wait) < closing
+}
+
+// With `anyway`, they take a ticket even if it's unlikely to be called today. It takes a place in
+// line to get an estimate, so a refusal relies on the store to undo the change.
+pub fn walk_in(
+  edit state: State,
+  id: Str,
+  errand: Str,
+  now: Moment,
+  anyway: Bool = false,
+) -> Issued {
   // They're told what a look-up would tell them once the change is complete.
   claim if succeeds and forecast.prospect(state, result.0, now) returns found { found == result.1 }
   claim if succeeds { is_saved(state, id, now, result) }
-  claim succeeds == has_room(old state, errand, 1000)
+  claim if succeeds {
+    has_room(old state, errand, 1000) and (old state).is_open(now)
+  }
+
+  claim if succeeds and not anyway { ends_before_closing(old state, now, result.1.wait_seconds) }
+
+  // While we're open and have room, only someone who would rather not take a chance is refused.
+  claim if fails and has_room(old state, errand, 1000) and (old state).is_open(now) {
+    not anyway
+      and (old state).calendar() is not none
+      and (not (old state).has_counter_for(errand)
+        or (if forecast.prospect(state, state.last_number, now) returns found {
+          not ends_before_closing(old state, now, found?.wait_seconds)
+        }))
+  }
 
   number = join_line(edit state, Ticket { id, errand, issued_at: now })
-  save_estimate(edit state, number)
+  calendar = state.calendar() else return save_estimate(edit state, number)
+  closing = calendar.closes_at(now) else fail error.conflict("We're closed.", code: "closed")
+  if anyway { return save_estimate(edit state, number) }
+  if not state.has_counter_for(errand) {
+    fail error.conflict("No open counter handles that errand.", code: "no_counter")
+  }
+
+  issued = save_estimate(edit state, number)
+  if issued.1.wait_seconds is some(wait) and now + Duration.from_seconds(wait) < closing {
+    return issued
+  }
+
+  fail error.conflict("You're unlikely to be called before we close.", code: "unlikely_today")
 }
 
 pub fn book(edit state: State, id: Str, take booked: Appointment, now: Moment) {
@@ -181,7 +223,7 @@ fn require_unneeded(state: State, errand: Str, now: Moment) {
   unused = state.appointments.all_by(it => it.unused).under(errand)
   is_needed = state.tickets.count_by(it => it.in_line, errand) > 0
     or state.tickets.all_by(it => it.at_counter).values().any(ticket => ticket.errand == errand)
-    or state.counters.all().values().any(counter => counter.errands.has(errand))
+    or state.has_counter_for(errand)
     or unused.from((errand, now - appointment.max_late)).count() > 0
   if is_needed {
     fail error.conflict("A counter, a ticket or a booking has that errand.", code: "errand_in_use")

@@ -3,6 +3,8 @@
 // it decided.
 import random
 import ./errand { Errand }
+import ./hours { Hours, Week }
+import ./state { hours_key }
 
 table Job | minutes: Int {
   short   | 2
@@ -398,4 +400,17 @@ test "check-in goes on when the line is closed to walk-ins, until it has 2,000" 
   expect check_in(edit day.state, "a", "ta", day.now)
     == (2000, Prospect { place: 1, wait_seconds: none })
   expect check_in(edit day.state, "b", "tb", day.now) fails error.Error { status: 409, .. }
+}
+
+test "a full line is refused before the hours are looked at" {
+  var state = State { last_number: 1000 }
+  now = Moment.from_seconds(1_800_000_000)
+  state.errands.put("short", Errand("short", 2))
+  state.hours.put(hours_key, Hours { zone: "UTC", week: Week {} })
+  for number in 1..=1000 {
+    state.tickets.put(number, Ticket { id: "t{number}", errand: "short", issued_at: now })
+  }
+
+  expect walk_in(edit state, "w", "short", now, each(false, true)) fails e
+    and e.code == "queue_full"
 }

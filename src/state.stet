@@ -68,6 +68,19 @@ pub fn State.counter(self, name: Str) -> Counter {
 // Returns none until a manager sets the hours.
 pub fn State.calendar(self) -> Calendar? { Calendar(try @hours.get(hours_key)) }
 
+pub fn State.is_open(self, at: Moment) -> Bool {
+  calendar = @calendar() else return true
+  calendar.is_open(at)
+}
+
+pub fn State.has_counter_for(self, errand: Str) -> Bool {
+  claim result == any name: Text {
+    @counters.row(name) is some(counter) and counter.errands.has(errand)
+  }
+
+  @counters.all().values().any(counter => counter.errands.has(errand))
+}
+
 // The number of the ticket that a counter has called, and hasn't yet reported on.
 pub fn State.number_at(self, counter: Str) -> Int? {
   claim every number: Int {
@@ -158,7 +171,20 @@ pub State is saved_state.Stored {
     proved require kept_as_issued
 
     guard_calls(before, after, edit tx)
+    guard_hours(before, after, edit tx)
   }
+}
+
+fn guard_hours(before: State, after: State, edit tx: Tx) {
+  now = tx.now
+  issued_while_open = after.tickets.all_changes(before.tickets, (_, was, is_now) => {
+    (none, some(issued)) = (was, is_now) else return true
+    issued.appointment is not none or after.is_open(now)
+  })
+
+  kept_issued_while_open =
+    tx.keeps_rule("no walk-in ticket is issued while we're closed", issued_while_open)
+  proved require kept_issued_while_open
 }
 
 // These hold each call to the stored rows, whichever route makes it and however it was chosen.

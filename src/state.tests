@@ -123,3 +123,25 @@ test "a change deletes at most 10,000 bookings" {
 
   expect may_delete == (count == 10_000)
 }
+
+// `start` is 08:00 UTC on a Friday.
+fn opening_at(open: hours.ClockTime) -> State {
+  var state = center([])
+  week = hours.Week { fri: hours.Shift { open, close: "17:00" } }
+  state.hours.put(hours_key, Hours { zone: "UTC", week })
+  state
+}
+
+fn may_issue(before: State, issued: Ticket) -> Bool {
+  is_allowed(before, "ann", state => {
+    state.last_number = 1
+    state.tickets.insert(1, issued)
+  })
+}
+
+test "no walk-in ticket is issued while we're closed" {
+  expect may_issue(opening_at("08:00"), walk_in("a"))
+  expect not may_issue(opening_at("08:01"), walk_in("a"))
+  expect not may_issue(opening_at("08:01"), Ticket { ..walk_in("a"), issued_at: start + 1h })
+  expect may_issue(opening_at("08:01"), Ticket { ..walk_in("a"), appointment: start })
+}

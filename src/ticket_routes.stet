@@ -18,17 +18,17 @@ pub fn add_routes(edit router: http.Router<Text>) {
   router.write("POST /queue/clear", clear)
 }
 
-data WalkIn is Json { errand: Slug }
+data WalkIn is Json { errand: Slug, anyway: Bool = false }
 
 fn issue(kiosk: Kiosk, request: Request, walk_in: WalkIn) -> Response {
   database.write(request, kiosk, (state, tx) => {
-    http.json_of(201, print_walk_in(edit state, tx.new_id(), walk_in.errand, tx.now))
+    http.json_of(201, print_walk_in(edit state, tx.new_id(), walk_in, tx.now))
   })
 }
 
 // A proof can't see into a handler's write, so the claims on a new ticket are on these two. It's
 // just what a look-up gives, even by a clock that has been set back and is behind the store's time.
-fn print_walk_in(edit state: State, id: Str, errand: Str, now: Moment) -> HeldTicket {
+fn print_walk_in(edit state: State, id: Str, asked: WalkIn, now: Moment) -> HeldTicket {
   claim every clock: Moment {
     if succeeds
         and clock <= now <= clock + 1m
@@ -38,8 +38,11 @@ fn print_walk_in(edit state: State, id: Str, errand: Str, now: Moment) -> HeldTi
   }
 
   claim if succeeds { views.is_saved(state, result) }
+  claim if succeeds and not asked.anyway {
+    queue.ends_before_closing(state, result.ticket.value.issued_at, result.estimated_wait_seconds)
+  }
 
-  (number, prospect) = queue.walk_in(edit state, id, errand, now)
+  (number, prospect) = queue.walk_in(edit state, id, asked.errand, now, asked.anyway)
   views.held_ticket(state, number, prospect)
 }
 

@@ -16,7 +16,7 @@ fn set_up_team(name: Str) -> Customer {
   manager = hire(admin, "{name}-manager", "manager")
   clerk = hire(manager, "{name}-clerk", "clerk")
   kiosk = hire(manager, "{name}-kiosk", "kiosk")
-  _ = manager.put("/hours", office_hours())
+  _ = manager.put("/hours", office_hours(`{"2027-03-08":null,"2027-03-09":null}`))
   _ = offer(manager, name, 5)
   _ = offer(manager, "{name}-spare", 5)
   _ = open(clerk, name, [name])

@@ -51,6 +51,12 @@ pub fn take_ticket(kiosk: TestClient, errand: Str) -> Reply {
   kiosk.post("/tickets", json.object().put("errand", errand).finish())
 }
 
+pub fn take_ticket_anyway(kiosk: TestClient, errand: Str) -> Reply {
+  kiosk.post("/tickets", json.object().put("errand", errand).put("anyway", true).finish())
+}
+
+pub fn refusal(reply: Reply) -> Text { "{reply.status()} {reply.text_at("error")}" }
+
 // What the holder of a ticket sees now.
 pub fn look_up(ticket: Reply) -> Reply { anonymous().get("/tickets/{ticket.text_at("id")}") }
 
