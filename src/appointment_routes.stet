@@ -16,16 +16,25 @@ pub fn add_routes(edit router: http.Router<Text>) {
   router.write("DELETE /appointments/:id", cancel)
 }
 
-data AppointmentView { id: Text, errand: Text, at: Moment, name: Text, ticket: Int? }
+data AppointmentView {
+  id: Text,
+  errand: Text,
+  at: Moment,
+  name: Text,
+  ticket: Int?,
+  outside_hours: Bool,
+}
+
 AppointmentView is Json { writes_null = true }
 
-fn view(id: Str, booked: Appointment) -> AppointmentView {
+fn view(id: Str, booked: Appointment, outside_hours: Bool) -> AppointmentView {
   AppointmentView {
     id,
     errand: booked.errand,
     at: booked.at,
     name: booked.name,
     ticket: booked.ticket,
+    outside_hours,
   }
 }
 
@@ -33,9 +42,14 @@ data Appointments { appointments: List<AppointmentView>, next: Text? }
 Appointments is Json { writes_null = true }
 
 fn list(_: Clerk, request: Request, period: Period, wanted: paging.Wanted) -> Appointments {
+  clock = Clock.now()
   database.read(request, state => {
+    calendar = state.calendar()
     rows = state.appointments.all_by(it => it.at).from(period.start()).before(period.end())
-    page = rows.page(wanted.cursor, wanted.limit, (id, booked) => view(id, booked))
+    page = rows.page(wanted.cursor, wanted.limit, (id, booked) => {
+      view(id, booked, outside_hours: calendar is some(known) and booked.is_outside(known, clock))
+    })
+
     Appointments { appointments: page.items, next: page.next }
   })
 }
@@ -50,7 +64,7 @@ fn book(clerk: Clerk, request: Request, booking: Booking) -> Response {
     id = tx.new_id()
     booked = Appointment { errand: booking.errand, at: booking.at, name: booking.name }
     queue.book(edit state, id, booked, tx.now)
-    http.json_of(201, view(id, booked))
+    http.json_of(201, view(id, booked, outside_hours: false))
   })
 }
 

@@ -48,6 +48,7 @@ pub fn Calendar.new(take hours: Hours) -> Calendar {
 }
 
 pub fn Calendar.date_at(self, at: Moment) -> Date { @zone.to_local(at).date }
+pub fn Calendar.start_of(self, date: Date) -> Moment { @zone.start_of_day(date) }
 
 // The first moment when the clocks show this time on this date, or anything later.
 fn Calendar.first_showing(self, date: Date, shown: ClockTime) -> Moment {

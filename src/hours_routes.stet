@@ -1,11 +1,13 @@
 // Managers say when the center is open.
 import error
+import format { Flat }
 import json { Json }
 import time { Timestamp }
 import tzdata
 import server/http { Anyone, Request, Response }
 import server/verbs { Verbs }
 import ./hours { Calendar, Dates, Hours, Week }
+import ./queue
 import ./roles { Manager }
 import ./state { database, hours_key }
 
@@ -34,11 +36,25 @@ fn show(_: Anyone, request: Request) -> HoursView {
 
 type ZoneName = Text where tzdata.load(it) is not none, "must be a time zone's IANA name"
 data NewHours is Json { zone: ZoneName, week: Week, dates: Dates? = none }
+data Changed is Json { hours: Flat<HoursView>, bookings_outside: Int }
 
 fn set(manager: Manager, request: Request, new: NewHours) -> Response {
   calendar = Calendar(Hours { zone: new.zone, week: new.week, dates: new.dates else Map() })
+
+  // There's no limit on how many days have bookings, and the kiosk waits for a change. So they're
+  // counted first, and the change adds those made meanwhile, which have later ids.
+  clock = Clock.now()
+  (counted, newest) = database.read(request, state => {
+    newest_id = copy state.appointments.all().reversed().limit(1).keys().first()
+    (queue.count_outside(state, calendar, clock), newest_id)
+  })
+
   database.write(request, manager, (state, tx) => {
+    meanwhile = state.appointments.all().after(newest).values()
     state.hours.put(hours_key, calendar.hours)
-    http.json_of(200, view(calendar, tx.now))
+    http.json_of(200, Changed {
+      hours: Flat(view(calendar, tx.now)),
+      bookings_outside: counted + meanwhile.count(booked => booked.is_outside(calendar, clock)),
+    })
   })
 }

@@ -185,6 +185,16 @@ fn guard_hours(before: State, after: State, edit tx: Tx) {
   kept_issued_while_open =
     tx.keeps_rule("no walk-in ticket is issued while we're closed", issued_while_open)
   proved require kept_issued_while_open
+
+  booked_while_open = after.appointments.all_new_values(
+    before.appointments,
+    booked => booked.at,
+    at => after.is_open(at),
+  )
+
+  kept_booked_while_open =
+    tx.keeps_rule("no booking is made for a time when we're closed", booked_while_open)
+  proved require kept_booked_while_open
 }
 
 // These hold each call to the stored rows, whichever route makes it and however it was chosen.

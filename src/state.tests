@@ -145,3 +145,17 @@ test "no walk-in ticket is issued while we're closed" {
   expect not may_issue(opening_at("08:01"), Ticket { ..walk_in("a"), issued_at: start + 1h })
   expect may_issue(opening_at("08:01"), Ticket { ..walk_in("a"), appointment: start })
 }
+
+test "no booking is made for a time when we're closed, but one that's there can be used" {
+  var before = opening_at("09:00")
+  early = Appointment { errand: "stamp", at: start, name: "Lee" }
+  in_hours = Appointment { ..early, at: start + 1h }
+  before.appointments.insert("early", early)
+  before.appointments.insert("in hours", in_hours)
+  expect is_allowed(before, "ann", state => state.appointments.put("new", in_hours))
+  expect not is_allowed(before, "ann", state => state.appointments.put("new", early))
+  expect not is_allowed(before, "ann", state => state.appointments.put("in hours", early))
+  expect is_allowed(before, "ann", state => {
+    state.appointments.put("early", Appointment { ..early, ticket: 1 })
+  })
+}
