@@ -52,7 +52,7 @@ fn open(clerk: Clerk, request: Request, counter: Slug, opening: Opening) -> Resp
     if state.counters.has(counter) { require_own(state, tx, counter) }
     owner = state.counters.get(counter)?.clerk else tx.user_id
     errands = Set.of(opening.errands.map<Text>(errand => errand)).keys()
-    queue.open_counter(edit state, counter, Counter { clerk: owner, errands })
+    queue.open_counter(edit state, counter, Counter { clerk: owner, errands, opened_at: tx.now })
     http.json_of(200, view(state, counter))
   })
 }

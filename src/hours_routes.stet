@@ -6,10 +6,11 @@ import time { Timestamp }
 import tzdata
 import server/http { Anyone, Request, Response }
 import server/verbs { Verbs }
+import ./day_end
 import ./hours { Calendar, Dates, Hours, Week }
 import ./queue
 import ./roles { Manager }
-import ./state { database, hours_key }
+import ./state { database }
 
 pub fn add_routes(edit router: http.Router<Text>) {
   router.read("GET /hours", show)
@@ -51,7 +52,7 @@ fn set(manager: Manager, request: Request, new: NewHours) -> Response {
 
   database.write(request, manager, (state, tx) => {
     meanwhile = state.appointments.all().after(newest).values()
-    state.hours.put(hours_key, calendar.hours)
+    day_end.set_hours(edit state, calendar.hours, tx.now)
     http.json_of(200, Changed {
       hours: Flat(view(calendar, tx.now)),
       bookings_outside: counted + meanwhile.count(booked => booked.is_outside(calendar, clock)),

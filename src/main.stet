@@ -11,6 +11,7 @@ import ./accounts
 import ./appointment_routes
 import ./board_routes
 import ./counter_routes
+import ./day_end
 import ./errand_routes
 import ./hours_routes
 import ./report_routes
@@ -28,6 +29,7 @@ fn add_routes(edit router: http.Router<Text>) {
   board_routes.add_routes(edit router)
   report_routes.add_routes(edit router)
   router.health("/healthz", () => true)
+  router.background(() => day_end.watch_clock())
 }
 
 fn sign_in(request: http.SignInRequest) -> auth.SignIn<Text> {

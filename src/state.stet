@@ -7,8 +7,14 @@ import ./hours { Calendar, Hours }
 import ./roles
 import ./ticket { Call, Ticket }
 
-// An open counter. `clerk` is the id of the account that opened it.
-pub data Counter { clerk: Text, errands: List<Text> }
+// An open counter. `clerk` is the id of the account that opened it. `opened_at` is when its errands
+// were last set, and none if that was before such times were saved.
+pub data Counter { clerk: Text, errands: List<Text>, opened_at: Moment? = none }
+
+pub fn Counter.is_from_before(self, midnight: Moment) -> Bool {
+  at = @opened_at else return true
+  at < midnight
+}
 
 pub data TicketIndexes {
   id: store.Index<Text>,
@@ -46,6 +52,10 @@ pub type State {
   pub tickets: store.Table<Int, Ticket, store.InMemory, TicketIndexes> = store.Table(),
   pub last_number: Int = 0,
   pub hours: store.Table<Int, Hours> = store.Table(),
+
+  // Only a later midnight ends a day, apart from one that was due when the hours were last set.
+  pub midnights_counted_to: Moment = Moment.epoch(),
+  pub owed_midnight: Moment? = none,
 }
 
 // The hours are a table's only row, since every change copies the other kinds of field.
@@ -71,6 +81,16 @@ pub fn State.calendar(self) -> Calendar? { Calendar(try @hours.get(hours_key)) }
 pub fn State.is_open(self, at: Moment) -> Bool {
   calendar = @calendar() else return true
   calendar.is_open(at)
+}
+
+// The latest midnight that has passed without its day being ended, if there is one.
+pub fn State.midnight_due(self, now: Moment) -> Moment? {
+  claim if result is some(midnight) { midnight <= now }
+
+  calendar = try @calendar()
+  latest = calendar.start_of(calendar.date_at(now))
+  midnight = if latest > @midnights_counted_to { latest } else { try @owed_midnight }
+  if midnight <= now { midnight } else { none }  // The clock may have been set back.
 }
 
 pub fn State.has_counter_for(self, errand: Str) -> Bool {
@@ -106,7 +126,16 @@ pub State is saved_state.Stored {
 
   fn rules(before: State, after: State, edit tx: Tx) {
     // A new table won't compile until it's listed here. Give it a rule, or write `name: _`.
-    State { errands, counters, appointments, tickets, last_number, hours: _ } = after
+    State {
+      errands,
+      counters,
+      appointments,
+      tickets,
+      last_number,
+      hours: _,
+      midnights_counted_to: _,
+      owed_midnight: _,
+    } = after
 
     tx.guard_rule(
       "there are at most 100 errands",
@@ -125,9 +154,16 @@ pub State is saved_state.Stored {
     kept_few_deleted = tx.keeps_rule("a change deletes at most 10,000 bookings", few_deleted)
     proved require kept_few_deleted
 
-    own_counter =
-      counters.all_old_rows(before.counters, counter => roles.may_work(tx, counter.clerk))
-    tx.guard_rule("only its clerk or a manager changes a counter", own_counter)
+    own_counter = counters.all_changes(before.counters, (_, was, is_now) => {
+      counter = was else return true
+      roles.may_work(tx, counter.clerk)
+        or (tx.user_id == ""
+          and is_now is none
+          and before.midnight_due(tx.now) is some(midnight)
+          and counter.is_from_before(midnight))
+    })
+
+    tx.guard_rule("only its clerk, a manager or the end of its day changes a counter", own_counter)
 
     numbered_in_order = last_number >= before.last_number
       and tickets.all_changes(before.tickets, (number, was, is_now) => {

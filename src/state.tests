@@ -159,3 +159,19 @@ test "no booking is made for a time when we're closed, but one that's there can 
     state.appointments.put("early", Appointment { ..early, ticket: 1 })
   })
 }
+
+test "the end of a day may close that day's counters, and do nothing else to them" {
+  midnight = start - 8h
+  var before = opening_at("09:00")
+  before.counters.put("2", Counter { clerk: "ann", errands: ["stamp"], opened_at: midnight })
+  expect is_allowed(before, "", state => state.counters.remove("1"))
+  expect not is_allowed(before, "", state => state.counters.remove("2"))
+  expect not is_allowed(before, "bo", state => state.counters.remove("1"))
+  expect not is_allowed(before, "", state => {
+    state.counters.put("1", Counter { clerk: "bo", errands: ["stamp"] })
+  })
+
+  before.midnights_counted_to = midnight
+  expect not is_allowed(before, "", state => state.counters.remove("1"))
+  expect not is_allowed(center([]), "", state => state.counters.remove("1"))
+}
