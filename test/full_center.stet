@@ -5,17 +5,22 @@ import exec
 import json
 import settings
 import tasks
+import time
 import web
 import server/rules
 import server/saved_state
 import /src/appointment { Appointment }
+import /src/day_end
 import /src/errand { Errand }
+import /src/hours { Hours, Week }
 import /src/queue
-import /src/state { Counter, database }
+import /src/state { Counter, database, State }
+import /src/ticket { Ticket }
 
 const password = "a long password"
 const errands = 100
 const counters = 50
+const all_day = `{"open":"00:00","close":"23:59"}`
 
 fn start(data: Setting) -> exec.Child {
   program = settings.program("PROGRAM") else panic("PROGRAM isn't set")
@@ -81,6 +86,17 @@ fn add_errands_and_walk_ins(api: web.Client) {
 fn open_counters(api: web.Client) {
   opening = json.object().put("errands", List.filled_by(errands, i => "e{i}")).finish()
   for i in 0..counters { _ = send(api, "PUT", "/counters/{i}", opening, 200) }
+}
+
+// Opens all day on the most dates that can be listed, in a zone where it's about noon. Returns how
+// many bookings that leaves outside.
+fn set_longest_hours(api: web.Client) -> Int {
+  now = Clock.now()
+  behind_utc = time.time_of_day(now).hour - 12
+  zone = if behind_utc < 0 { "Etc/GMT{behind_utc}" } else { "Etc/GMT+{behind_utc}" }
+  dates = List.filled_by(400, i => "\"{time.date(now + 24h * i)}\":{all_day}").join(",")
+  body = "\{\"zone\":\"{zone}\",\"week\":\{},\"dates\":\{{dates}}}"
+  send(api, "PUT", "/hours", body, 200).at("bookings_outside").int()
 }
 
 fn stop(server: exec.Child) {
@@ -155,6 +171,11 @@ fn try_early_day() {
   stop(server)
 }
 
+// The rules on hours are proved of this script's changes too, and its data is from before any.
+fn require_no_hours(state: State) {
+  if state.calendar() is not none { panic("the store is new") }
+}
+
 // Saves 500 walk-ins for e0 who missed their calls over one minute, and 499 for e2, whose
 // clerks have been clicking through it. By requests, that would take the whole minute.
 fn save_missed_calls(folder: Path) {
@@ -168,6 +189,7 @@ fn save_missed_calls(folder: Path) {
     for i in 0..999 {
       errand = if i < 500 { "e0" } else { "e2" }
       database.change(rules.no_caller(), (state, tx) => {
+        require_no_hours(state)
         _ = queue.walk_in(edit state, tx.new_id(), errand, tx.now - 1h)
       })
     }
@@ -209,6 +231,13 @@ fn try_returns_among_calls() {
 
   check_in(api, book(api, now + 29m, errand: "e0"), 201)
   _ = numbers_in_line(api)
+
+  // With hours, it takes such a forecast to refuse a walk-in. The calls have made room for one.
+  if set_longest_hours(api) != 0 { panic("a booking is outside the hours") }
+  refused = send(api, "POST", "/tickets", `{"errand":"e0"}`, 409)
+  if refused.at("error").text() != "unlikely_today" { panic("a walk-in was wrongly refused") }
+  _ = send(api, "POST", "/tickets", `{"errand":"e0","anyway":true}`, 201)
+  _ = send(api, "GET", "/appointments?limit=500", "", 200)
   stop(server)
 }
 
@@ -217,6 +246,7 @@ fn save_lapsed_bookings(folder: Path) {
   with saved_state.Store = database.open_in(folder) {
     for day in 1..=300 {
       database.change(rules.no_caller(), (state, tx) => {
+        require_no_hours(state)
         state.errands.put("e1", Errand("e1", 1))
         for i in 0..1000 {
           at = tx.now - 24h * day + 1s * i
@@ -251,9 +281,66 @@ fn try_old_errand() {
   stop(server)
 }
 
+// Saves a full center as it was left two days ago, and a booking on each of 60,000 days to come.
+fn save_abandoned_day(folder: Path) {
+  with saved_state.Store = database.open_in(folder) {
+    database.change(rules.no_caller(), (state, tx) => {
+      require_no_hours(state)
+      slugs = List.filled_by(errands, i => "e{i}")
+      for slug in slugs { state.errands.put(slug, Errand("e", 1)) }
+      for i in 0..counters {
+        state.counters.put("{i}", Counter { clerk: "ann", errands: slugs })
+      }
+    })
+
+    for _ in 0..2000 {
+      database.change(rules.no_caller(), (state, tx) => {
+        require_no_hours(state)
+        ticket = Ticket { id: tx.new_id(), errand: "e1", issued_at: tx.now - 48h }
+        state.last_number += 1
+        state.tickets.insert(state.last_number, ticket)
+      })
+    }
+
+    for batch in 0..60 {
+      database.change(rules.no_caller(), (state, tx) => {
+        require_no_hours(state)
+        for i in 0..1000 {
+          at = tx.now + 24h * (1 + 1000 * batch + i)
+          state.appointments.insert(tx.new_id(), Appointment { errand: "e1", at, name: "Lee" })
+        }
+      })
+    }
+
+    database.change(rules.no_caller(), (state, tx) => {
+      day_end.set_hours(edit state, Hours { zone: "UTC", week: Week {} }, tx.now - 48h)
+    })
+  }
+}
+
+fn try_abandoned_day() {
+  save_abandoned_day("abandoned")
+  server = start("abandoned")
+  api = log_in()
+  deadline = Clock.monotonic() + 1m
+  while not numbers_in_line(api).is_empty() {
+    if Clock.monotonic() > deadline { panic("the day hasn't ended") }
+    _ = tasks.sleep(100ms)
+  }
+
+  for _ in send(api, "GET", "/counters", "", 200).at("counters").items() {
+    panic("a counter is still open")
+  }
+
+  // This count takes longer than a change may.
+  if set_longest_hours(api) != 60_000 - 399 { panic("the bookings outside are miscounted") }
+  stop(server)
+}
+
 fn main() {
   try_booked_day()
   try_early_day()
   try_returns_among_calls()
   try_old_errand()
+  try_abandoned_day()
 }
