@@ -7,11 +7,13 @@ import ./ticket { Ticket }
 
 // Midnights before now aren't counted in the new zone, but an end that's already due stays due.
 pub fn set_hours(edit state: State, take hours: Hours, now: Moment) {
+  claim identical(state.hours.row(hours_key), some(hours))
+
   // It ends no day, and brings on no end.
   claim identical(state.tickets, old state.tickets)
     and identical(state.counters, old state.counters)
     and identical(state.appointments, old state.appointments)
-  claim state.midnight_due(now) == (old state).midnight_due(now)
+  claim if state.midnight_due(now) returns due { due == (old state).midnight_due(now) }
 
   state.owed_midnight = state.midnight_due(now)
   state.midnights_counted_to = now
@@ -47,6 +49,15 @@ pub fn end_if_due(edit state: State, now: Moment) {
     }
   }
 
+  // No counter closes on a customer.
+  claim every name: Text {
+    every number: Int {
+      if state.tickets.row(number)?.current_call() is some(call) and call.counter == name {
+        state.counters.row(name) == (old state).counters.row(name)
+      }
+    }
+  }
+
   claim identical(state.appointments, old state.appointments)
     and state.last_number == (old state).last_number
   claim state.midnight_due(now) is none
@@ -61,6 +72,16 @@ pub fn end_if_due(edit state: State, now: Moment) {
 }
 
 fn close_counters(edit state: State, midnight: Moment) {
+  claim every name: Text {
+    if (old state).counters.row(name) is some(was)
+        and was.is_from_before(midnight)
+        and state.number_at(name) is none {
+      state.counters.row(name) is none
+    } else {
+      state.counters.row(name) == (old state).counters.row(name)
+    }
+  }
+
   for (name, counter) in state.counters.all().to_list() {
     if counter.is_from_before(midnight) and state.number_at(name) is none {
       state.counters.remove(name)
@@ -68,11 +89,39 @@ fn close_counters(edit state: State, midnight: Moment) {
   }
 }
 
+fn is_left_over(ticket: Ticket, midnight: Moment) -> Bool {
+  ticket.status is :waiting
+    and ticket.issued_at < midnight
+    and (ticket.appointment else ticket.issued_at) < midnight
+}
+
 fn turn_away(edit state: State, midnight: Moment) {
-  for (number, ticket) in state.tickets.all_by(it => it.in_line).to_list() {
-    if ticket.status is not :waiting or ticket.issued_at >= midnight { continue }
-    if ticket.appointment is some(at) and at >= midnight { continue }
-    state.tickets.put(number, Ticket { ..ticket, status: :closed(:turned_away) })
+  claim every number: Int {
+    if (old state).tickets.row(number) is some(was) and is_left_over(was, midnight) {
+      state.tickets.row(number) == Ticket { ..was, status: :closed(:turned_away) }
+    } else {
+      state.tickets.row(number) == (old state).tickets.row(number)
+    }
+  }
+
+  line = state.tickets.all_by(it => it.in_line).to_list()
+  for done, (number, ticket) in line {
+    invariant every other: Int {
+      state.tickets.row(other) == (old state).tickets.row(other)
+        or ((old state).tickets.row(other) is some(was)
+          and is_left_over(was, midnight)
+          and state.tickets.row(other) == Ticket { ..was, status: :closed(:turned_away) })
+    }
+
+    invariant every i in 0..done {
+      if is_left_over(line[i].1, midnight) {
+        state.tickets.row(line[i].0)?.status is some(:closed(_))
+      }
+    }
+
+    if is_left_over(ticket, midnight) {
+      state.tickets.put(number, Ticket { ..ticket, status: :closed(:turned_away) })
+    }
   }
 }
 

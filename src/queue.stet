@@ -261,6 +261,10 @@ pub fn has_backlog(state: State, errand: Str) -> Bool {
 // Deletes a batch of the bookings that nobody came for, of an errand that nobody needs.
 pub fn delete_lapsed(edit state: State, errand: Str, now: Moment) {
   claim state.appointments.size() >= (old state).appointments.size() - 10_000
+  claim every id: Text {
+    state.appointments.row(id) is none
+      or state.appointments.row(id) == (old state).appointments.row(id)
+  }
 
   require_unneeded(state, errand, now)
   ids = state.appointments.all_by(it => it.unused).under(errand).limit(max_deleted_at_once).keys()

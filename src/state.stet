@@ -89,8 +89,9 @@ pub fn State.midnight_due(self, now: Moment) -> Moment? {
 
   calendar = try @calendar()
   latest = calendar.start_of(calendar.date_at(now))
-  midnight = if latest > @midnights_counted_to { latest } else { try @owed_midnight }
-  if midnight <= now { midnight } else { none }  // The clock may have been set back.
+  if @midnights_counted_to < latest <= now { return latest }
+  owed = try @owed_midnight
+  if owed <= now { owed } else { none }  // The clock may have been set back.
 }
 
 pub fn State.has_counter_for(self, errand: Str) -> Bool {

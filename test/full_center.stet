@@ -284,8 +284,7 @@ fn try_old_errand() {
 // Saves a full center as it was left two days ago, and a booking on each of 60,000 days to come.
 fn save_abandoned_day(folder: Path) {
   with saved_state.Store = database.open_in(folder) {
-    database.change(rules.no_caller(), (state, tx) => {
-      require_no_hours(state)
+    database.change(rules.no_caller(), (state, _) => {
       slugs = List.filled_by(errands, i => "e{i}")
       for slug in slugs { state.errands.put(slug, Errand("e", 1)) }
       for i in 0..counters {
