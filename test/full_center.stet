@@ -331,7 +331,7 @@ fn try_abandoned_day() {
     panic("a counter is still open")
   }
 
-  // This count takes longer than a change may.
+  // The longest hours cover today, and the first 399 bookings.
   if set_longest_hours(api) != 60_000 - 399 { panic("the bookings outside are miscounted") }
   stop(server)
 }

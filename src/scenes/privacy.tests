@@ -6,8 +6,8 @@ import server/scenarios {
 }
 import server/two_worlds
 import ./steps {
-  Center, book, book_at, called, check_in, finish, from_now, miss, open, set_up_center, take_ticket,
-  with_server,
+  Center, book, book_at, called, check_in, finish, from_now, miss, office_hours, open,
+  set_up_center, take_ticket, with_server,
 }
 
 with scenarios
@@ -63,7 +63,16 @@ fn Viewer.sees(self, request: Str, reply: Reply) -> Text {
 fn near_misses(id: Str) -> List<Text> { [id[..id.size - 1], id[1..], "{id}0", id[..14]] }
 
 const words: List<Text> = ["1", "2", "stamp"]
-const bodies = ["", `{"errand":"stamp"}`, `{"errands":["stamp"]}`, `{"ticket":2}`, `{"ticket":3}`]
+
+const bodies = [
+  "",
+  `{"errand":"stamp"}`,
+  `{"errands":["stamp"]}`,
+  `{"ticket":2}`,
+  `{"ticket":3}`,
+  `{"zone":"UTC","week":{}}`,
+]
+
 const account_routes = ["/login", "/logout", "/password", "/accounts", "/accounts/:id"]
 
 // Tries every route but those for accounts, with each id or word in its path, and with each body.
@@ -89,6 +98,7 @@ fn play_world(folder: Str) -> World {
   center = set_up_center()
   since = checkpoint()
 
+  expect center.manager.put("/hours", office_hours()).status() == 200
   clerk = open(center.ann, "1", ["passport", "stamp"]).text_at("clerk")
   manager = open(center.manager, "2", ["stamp"]).text_at("clerk")
   at = from_now(5m)
