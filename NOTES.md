@@ -96,3 +96,4 @@ Until a manager sets the hours, we never close and no day ends.
   counter's errands counts as opening it. Whether it's free is judged when the day is ended.
 - Setting the hours never ends a day, even in a new zone, and doesn't call off an end that's due.
 - If the clock is set back, days end at its midnights from then on, even one that has passed before.
+  A ticket or a counter that a fast clock dated ahead is spared until a midnight after that date.

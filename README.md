@@ -8,6 +8,9 @@ walk-in who, going by recent service times, will be done before an appointment n
 Failing that, it calls someone who is early for their appointment, if it's being kept for them or
 they'll be done before anyone else's needs it. NOTES.md has the finer rules.
 
+Once a manager sets the opening hours, the kiosk and the appointment book keep to them. Each
+midnight then turns away those left waiting for a first call, and closes the free counters.
+
 ## Running it
 
     stet build
@@ -36,25 +39,35 @@ Customers have no accounts. A ticket's `id` is their secret, which the kiosk can
 | Who | Route | Body, and what it does |
 |-|-|-|
 | anyone | `GET /errands`, `GET /healthz` | |
+| anyone | `GET /hours` | The hours, `closes_at` (null while closed) and the next `opens_at`. 404 until they're set |
 | anyone | `GET /board` | The numbers at the counters, and those waiting, in the expected order |
 | holder | `GET /tickets/:id` | Its `status`, `counter`, `place` and `estimated_wait_seconds` |
 | holder | `DELETE /tickets/:id` | Gives up a waiting ticket |
 | anyone | `POST /login` | `{name, password}`. Gives a bearer `token`, which lasts 30 days |
 | kiosk | `POST /logout`, `POST /password` | The second takes `{old_password, new_password}` |
-| kiosk | `POST /tickets` | `{errand}`. Issues a walk-in's ticket |
+| kiosk | `POST /tickets` | `{errand, anyway}`. Issues a walk-in's ticket. With hours, it may be refused as `closed`, or unless `anyway` is true, as `no_counter` or `unlikely_today` |
 | kiosk | `POST /appointments/:id/check-in` | Issues an appointment's ticket |
-| clerk | `POST /appointments` | `{errand, at, name}`. Gives the `id` to check in with |
-| clerk | `GET /appointments`, `DELETE /appointments/:id` | |
+| clerk | `POST /appointments` | `{errand, at, name}`. Gives the `id` to check in with, or is refused as `outside_hours` |
+| clerk | `GET /appointments`, `DELETE /appointments/:id` | The list has `outside_hours` true for a booking to come that new hours have left outside |
 | clerk | `PUT /counters/:counter` | `{errands}`. Opens it, or changes its errands |
 | clerk | `GET /counters`, `DELETE /counters/:counter` | |
 | clerk | `POST /counters/:counter/call` | Gives the `ticket` that's called, or null. `held_until` is set if people are waiting, but the counter is kept for an appointment |
 | clerk | `POST /counters/:counter/finish`, `…/miss` | `{ticket}`, which is its number |
 | manager | `PUT /errands/:errand`, `DELETE /errands/:errand` | The first takes `{name, minutes}` |
+| manager | `PUT /hours` | `{zone, week, dates}`, as below. Answers as the `GET` does, and counts those bookings in `bookings_outside` |
 | manager | `POST /queue/clear` | Turns away those not yet called, as at closing time |
 | manager | `GET /reports/waits` | Estimated against actual waits: overall, by kind and by errand |
 | manager | `GET /reports/tickets` | The same for each ticket |
 | manager | `GET /accounts`, `POST /accounts`, `DELETE /accounts/:id` | The second takes `{name, password, role}`. Only lower roles can be added or removed |
 
+The hours are set whole. A weekday that's left out is closed. `dates` is optional and overrides the
+week, with null for closed. Times run from 00:00 to 23:59.
+
+    {"zone": "Europe/Berlin",
+     "week": {"mon": {"open": "09:00", "close": "17:00"}},
+     "dates": {"2027-03-08": null, "2027-03-06": {"open": "10:00", "close": "12:00"}}}
+
+- The zones' rules are built into the program. If yours change, build it again with a newer Stet.
 - Only the clerk who opened a counter, or a manager, can work it.
 - A `status` is `waiting`, `called`, `missed_once`, `called_again`, `served`, `no_show`, `left` or
   `turned_away`. A `place` counts from 1 among the tickets for the same errand. An estimate is null
@@ -62,9 +75,10 @@ Customers have no accounts. A ticket's `id` is their secret, which the kiosk can
 - Times are RFC 3339. The appointments and both reports take `?from=` and `?to=`. The two lists take
   `?limit=`, and `?cursor=` with the last page's `next`.
 - An error is `{error, message}`. Send an `Idempotency-Key` header to make a write safe to retry.
-- The limits are 100 errands of up to 240 minutes, 50 open counters and 1,000 bookings for each UTC
-  day. Walk-ins are refused once 1,000 people are in line, and check-ins at 2,000. Tickets and past
-  bookings, with their names, are kept for good, in memory as well as on disk.
+- The limits are 100 errands of up to 240 minutes, 50 open counters, 400 `dates` and 1,000 bookings
+  for each UTC day, however far ahead. Walk-ins are refused once 1,000 people are in line, and
+  check-ins at 2,000. Tickets and past bookings, with their names, are kept for good, in memory as
+  well as on disk.
 
 ## What's proved, and what isn't
 
@@ -83,6 +97,8 @@ over.
   includes whoever issued it.
 - No ticket is removed, no number is used twice, and a saved estimate is never rewritten.
 - No change deletes more than 10,000 bookings.
+- No walk-in ticket is issued while we're closed, and no booking is made for a time when we're
+  closed. Working out those times from the hours is only tested.
 
 **Proved of the choice of whom to call** (src/dispatch.stet and `queue.call_next`):
 - If a due appointment can be called at this counter, one is, and it's the earliest.
@@ -107,17 +123,30 @@ over.
   counter is expected to be busy for longer than its customer's whole service.
 
 **Proved of a ticket** (src/queue.stet and src/ticket_routes.stet):
-- A walk-in gets one if the errand is offered and the line has room. A booking's holder also has to
-  come in time, and not have checked in already. Nobody else gets one.
+- A walk-in gets one only if the errand is offered, the line has room and we're open. That's enough
+  if no hours are set, if they ask for it anyway, or if an open counter handles the errand and their
+  wait ends before closing.
+- Unless they asked for it anyway, the wait that's printed on a walk-in's ticket ends before closing.
+- A booking's holder gets one just when the errand is offered, the line has room, they come in time
+  and they haven't checked in already, whatever the hours.
 - A new ticket says just what a look-up at that instant would, including its place and wait, and that
   wait is the one that's saved.
 - It takes a ticket's own id to give it up, and that's enough while it's in line.
 
-Those two lists are about the functions that the routes call. That the routes pass them the right
-values and send their answers is only tested.
+**Proved of the end of a day** (src/day_end.stet):
+- It turns away just the tickets that are waiting for a first call and were issued before its
+  midnight, except for appointments at or after it. So nobody loses a second call.
+- It closes just the free counters that were opened before then, and changes no booking or number.
+- Setting the hours changes no ticket, counter or booking, and neither makes an end due nor calls
+  one off.
+- Which midnight is due, and that the day is ended within a minute of it, is only tested.
+
+Those three lists are about the functions that the routes and the clock call. That they're passed the
+right values, and that the routes send their answers, is only tested.
 
 **Checked at run time, before each change is saved:** no two tickets have the same id or are at the
-same counter, only its clerk or a manager changes a counter, and the limits on errands and counters.
+same counter, only its clerk or a manager changes a counter unless the end of its day closes it, and
+the limits on errands and counters.
 
 **Only tested:**
 - Estimates and places. On generated days, they come true to the second when everyone does as
@@ -127,6 +156,9 @@ same counter, only its clerk or a manager changes a counter, and the limits on e
 - That a ticket's id, and a booking's id and name, stay private. Scenes are played twice, with
   different secrets, and other people's replies have to match. For ids, that compares the status and
   body on every route but those for accounts. Nothing compares how long a reply takes.
+- Opening and closing times, which are compared with the clocks around each kind of change that the
+  zones have in 2027. Also which refusal is given, that it changes nothing, which bookings are
+  counted and marked as outside the hours, and that a day still ends after a crash or a fast clock.
 - Service times, actual waits and the reports, booking, finishing, clearing the queue, withdrawing an
   errand, who may use each route, clerks calling at the same time, and that a ticket outlasts a crash
   or a power loss.
