@@ -6,7 +6,8 @@ None.
 ## Rules that must always hold
 1. Nobody who walked in after me for the same errand gets their first call before I get mine.
 2. Once I've checked in and my time has come, no counter that could serve me calls a walk-in.
-3. If I miss my call I get one more, and no more than one. Only I can give it up.
+3. If I miss my call I get one more, and no more than one. Only I can give it up. A recall is that
+   second call, so I never get a third.
 4. I'm called to one counter, which handles my errand and has nobody else at it.
 5. A walk-in isn't called if they're expected to keep the counter from an appointment that needs it.
 6. The estimate that a manager sees is the one that I was given.
@@ -20,6 +21,7 @@ None.
     closed.
 12. Unless I asked for it anyway, the wait printed on my walk-in ticket ends before closing.
 13. The end of a day takes away nobody's second call, and nothing that belongs to the new day.
+14. A refused recall changes nothing, and I'm still owed any call that I was owed.
 
 Until a manager sets the hours, we never close and no day ends.
 
@@ -31,8 +33,12 @@ Until a manager sets the hours, we never close and no day ends.
 - Check-in runs from an hour before an appointment until 15 minutes after. Later than that, its
   holder needs a walk-in ticket. So does one whose ticket was given up or turned away, since a
   booking gives only one.
-- A walk-in who misses a call has two minutes to come back. They're then ahead of later tickets, at
-  any counter that handles their errand.
+- A walk-in who misses a call has two minutes to come back, unless a clerk recalls them. They're then
+  ahead of later tickets, at any counter that handles their errand.
+- A recall goes ahead of other walk-ins, even earlier ones who are owed a second call, but rules 2
+  and 5 hold for it as for any call. So it's refused while a due appointment that the counter handles
+  is in line, even if another counter is free, and when an appointment needs the counter before the
+  walk-in would be done (exactly then is in time).
 - A booking isn't refused because others are at the same time, since nobody knows yet which counters
   will be open. Those who are due together are called in the order that they checked in.
 - Someone who checks in early is called early by a counter that has no walk-in to take, if it's
@@ -54,10 +60,10 @@ Until a manager sets the hours, we never close and no day ends.
   that it doesn't handle, though its walk-in can make such an appointment late. src/dispatch.tests
   ends with an example of each.
 - A booking keeps a counter whether or not its holder has checked in, but only until its time.
-- An estimate supposes that the open counters stay open, everyone answers their call, and every
-  booking's holder comes just on time. A clerk who is told to hold is supposed to ask again at that
-  time, or when someone becomes due or is back for a second call. There's no estimate if all that
-  wouldn't reach the ticket in 24 hours.
+- An estimate supposes that the open counters stay open, everyone answers their call, nobody is
+  recalled, and every booking's holder comes just on time. A clerk who is told to hold is supposed to
+  ask again at that time, or when someone becomes due or is back for a second call. There's no
+  estimate if all that wouldn't reach the ticket in 24 hours.
 - So that the kiosk stays prompt, an estimate supposes at most 400 asks that come early and end in a
   hold. After those, a held clerk only asks early for someone who is due or would be done in time.
 - A look-up is always fresh, and plays the queue forward. With a full line and 50 counters, four
@@ -84,7 +90,8 @@ Until a manager sets the hours, we never close and no day ends.
 - A weekday that's null is closed, like one that's left out.
 - After `unknown_errand` and `queue_full`, a walk-in is refused with the first that fits of `closed`,
   `no_counter` and `unlikely_today`. `anyway` lifts the last two. A refusal uses no number.
-- Check-in, calls and estimates ignore the hours, so clerks go on serving the line after closing.
+- Check-in, calls, recalls and estimates ignore the hours, so clerks go on serving the line after
+  closing.
 - A booking for a time when we're closed gets `outside_hours`, if nothing else refuses it.
 - Changing the hours cancels nothing. A booking is counted and marked as outside them until its time
   comes, even if its holder has checked in.
