@@ -1,5 +1,5 @@
 // Whom a free counter calls next.
-import ./floor { Customer, Floor }
+import ./floor { Customer, ErrandIndex, Floor }
 import ./plan { Plan }
 
 // `call` has a position in the floor's line. `hold` means that people are waiting, but none of them
@@ -135,6 +135,17 @@ pub fn decide(floor: Floor, desk: Size, now: Moment) -> Decision {
   done_at = now + floor.takes[floor.line[early].errand]
   is_needed = first_need(floor, desk, now, done_at, left_out: early) is not none
   if is_needed { :hold(needed.at) } else { :call(early) }
+}
+
+// What keeps a counter from a walk-in: an appointment that's due, or one that will need it.
+pub type Obstacle = due | needed
+
+// What keeps this counter from taking a walk-in for this errand now, if other walk-ins don't count.
+pub fn obstacle(floor: Floor, desk: Size, now: Moment, errand: ErrandIndex) -> Obstacle? {
+  require desk < floor.desks.size
+
+  if choose(floor, desk, now, none) is some(first) and floor.line[first].is_due(now) { return :due }
+  if first_need(floor, desk, now, now + floor.takes[errand]) is none { none } else { :needed }
 }
 
 // The position of the first holder in line whom this counter can call before their time.

@@ -109,12 +109,39 @@ test "if the counters are alike, an early call makes nobody late who could have 
   }
 }
 
+test "a walk-in has an obstacle if they'd make someone late, and at alike counters only then" (
+  seeds: [u32; 32],
+) {
+  for seed in seeds {
+    (crowded, alike) = (crowded_floor(seed), alike_floor(seed))
+    for errand in 0..3 {
+      customer = walk_in(0, errand)
+      expect obstacle(crowded, 0, now, errand) is not none or harms_nobody(crowded, customer)
+      expect (obstacle(alike, 0, now, errand) is none) == harms_nobody(alike, customer)
+    }
+  }
+}
+
 fn holder(number: Int, errand: Int, ahead: Duration) -> Customer {
   Customer { number, errand, appointment: now + ahead, not_before: none }
 }
 
 fn booking(number: Int, errand: Int, ahead: Duration) -> Customer {
   Customer { ..holder(number, errand, ahead), not_before: now + ahead }
+}
+
+fn walk_in(number: Int, errand: Int) -> Customer {
+  Customer { number, errand, appointment: none, not_before: none }
+}
+
+test "a due appointment is an obstacle at every counter that handles it, and at no other" {
+  ahead = each(-1m, 0s, 1ms)
+  floor = floor_of([holder(1, 0, ahead)], [desk_for([0, 1]), desk_for([0, 1]), desk_for([1])])
+  for desk in 0..2 {
+    expect obstacle(floor, desk, now, 1) == if ahead <= 0s { some(Obstacle.due) } else { none }
+  }
+
+  expect obstacle(floor, 2, now, 1) is none
 }
 
 test "an early holder doesn't get the only counter for a booking at the same time or later" {
@@ -130,10 +157,6 @@ test "an early holder gets the counter that's kept for them, though a later book
 }
 
 // The rest are the limits that NOTES.md states for counters that differ.
-
-fn walk_in(number: Int, errand: Int) -> Customer {
-  Customer { number, errand, appointment: none, not_before: none }
-}
 
 test "a walk-in's call can make an appointment late that its counter doesn't handle" {
   booked = [booking(2, 2, 5m), booking(3, 1, 6m)].list()
