@@ -15,6 +15,7 @@ pub fn add_routes(edit router: http.Router<Text>) {
   router.write("PUT /counters/:counter", open)
   router.write("DELETE /counters/:counter", close)
   router.write("POST /counters/:counter/call", call)
+  router.write("POST /counters/:counter/recall", recall)
   router.write("POST /counters/:counter/finish", finish)
   router.write("POST /counters/:counter/miss", miss)
 }
@@ -82,6 +83,14 @@ fn call(clerk: Clerk, request: Request, counter: Slug) -> Response {
 }
 
 data Report is Json { ticket: Int }
+
+fn recall(clerk: Clerk, request: Request, counter: Slug, report: Report) -> Response {
+  database.write(request, clerk.caller, (state, tx) => {
+    require_own(state, tx, counter)
+    queue.recall(edit state, counter, report.ticket, tx.now)
+    http.json_of(200, Answer { ticket: views.ticket(state, report.ticket) })
+  })
+}
 
 fn finish(clerk: Clerk, request: Request, counter: Slug, report: Report) -> Response {
   database.write(request, clerk.caller, (state, tx) => {

@@ -429,6 +429,37 @@ pub fn call_next(edit state: State, counter: Str, now: Moment) -> Next {
   :called(number)
 }
 
+// Gives a walk-in who missed a call their second one now, at an open counter. They go ahead of
+// other walk-ins, but not of appointments.
+pub fn recall(edit state: State, counter: Str, number: Int, now: Moment) {
+  require_free(state, counter)
+  if state.tickets.get(number)
+      is not some(Ticket { appointment: none, status: :missed_once(_), .. }) {
+    fail error.conflict("That isn't a walk-in who is owed a second call.", code: "not_missed")
+  }
+
+  var ticket = state.ticket(number)
+  if not state.counter(counter).errands.has(ticket.errand) {
+    fail error.conflict("This counter doesn't handle that ticket's errand.", code: "wrong_errand")
+  }
+
+  floor = Floor.of(state, now, until: now)
+  desk = floor.desks.find_where(each => each.name == counter) else panic("the counter is open")
+  customer = floor.line.first_where(each => each.number == number) else panic("they're in line")
+  match dispatch.obstacle(floor, desk, now, customer.errand) {
+    some(:due) =>
+      fail error.conflict("An appointment is due, and goes first.", code: "appointment_due")
+    some(:needed) => fail error.conflict(
+      "An appointment needs this counter before they'd be done.",
+      code: "counter_needed",
+    )
+    none => {}
+  }
+
+  ticket.call(Call { counter, at: now })
+  state.tickets.put(number, ticket)
+}
+
 // A clerk's report names the ticket, so that one which is sent twice can't end the next customer's.
 fn ticket_at(state: State, counter: Str, number: Int) -> Ticket {
   if state.number_at(counter) != number {

@@ -89,6 +89,10 @@ pub fn miss(clerk: TestClient, counter: Str, number: Int) -> Reply {
   clerk.post("/counters/{counter}/miss", json.object().put("ticket", number).finish())
 }
 
+pub fn recall(clerk: TestClient, counter: Str, number: Int) -> Reply {
+  clerk.post("/counters/{counter}/recall", json.object().put("ticket", number).finish())
+}
+
 pub fn from_now(delay: Duration) -> Moment { Moment.from_ms(checkpoint().at) + delay }
 
 // Books an appointment for that long from now.
