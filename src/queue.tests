@@ -26,6 +26,7 @@ type Step =
   | close(Window)
   | call(Window)
   | miss(Window)
+  | recall(Window, from_last: Pick)
   | pass(minutes: Pick)
 
 data Booking { id: Text, job: Job, at: Moment }
@@ -103,6 +104,7 @@ fn Day.take_step(edit self, step: Step) {
       if person.calls == 1 { @line.push(Person { ..person, back_at }) }
       expect @state.ticket(person.number).is_in_line() == (person.calls == 1)
     }
+    :recall(window, pick) => if pick < @line.size { @recall(window, @line[@line.size - 1 - pick]) }
     :pass(minutes) => for _ in 0..minutes { @tick() }
   }
 }
@@ -166,10 +168,43 @@ fn Day.call(edit self, window: Window) -> Person? {
   }
 
   called = try person
+  @begin_serving(window, called)
+  called
+}
+
+fn Day.begin_serving(edit self, window: Window, called: Person) {
   @line.retain(each => each.number != called.number)
   until = @now + 1m * called.job.minutes
   @serving[window] = Serving { person: Person { ..called, calls: called.calls + 1 }, until }
-  called
+}
+
+// Has a counter recall this person if it's open, and checks the answer.
+fn Day.recall(edit self, window: Window, person: Person) {
+  if not @open.has(window) { return }
+  refusal = @plain_refusal(window, person)
+  before = copy @state.ticket(person.number)
+  recall(edit @state, window.name, person.number, @now) catch e {
+    expect e.status == 409 and refusal is some(code) and e.code == code
+    expect @state.ticket(person.number) == before
+    return
+  }
+
+  expect refusal is none
+  expect @state.ticket(person.number)
+    == Ticket { ..before, status: :second_call(Call { counter: window.name, at: @now }) }
+  @begin_serving(window, person)
+}
+
+fn Day.plain_refusal(self, window: Window, person: Person) -> Text? {
+  jobs = @open[window]
+  if @serving.has(window) { return "counter_busy" }
+  if person.at is not none or person.calls != 1 { return "not_missed" }
+  if not jobs.has(person.job) { return "wrong_errand" }
+  if @line.any(each => jobs.has(each.job) and each.at is some(at) and at <= @now) {
+    return "appointment_due"
+  }
+
+  if @is_done_by(person, @first_to_need(window, none)) { none } else { "counter_needed" }
 }
 
 fn Day.check_gaps(self, window: Window, jobs: [Job], callable: [Person], person: Person?) {
@@ -289,6 +324,26 @@ fn rush_steps(seed: u32) -> List<Step> {
   steps
 }
 
+// Walk-ins who have missed a call, and clerks who try to recall them as appointments come up.
+fn recall_steps(seed: u32) -> List<Step> {
+  var rng = random.new(seed), steps = List<Step>()
+  steps.push(:open(:c, Job.all[rng.below(3)], :long))
+  for _ in 0..4 { steps.push(:walk_in(Job.all[rng.below(3)])) }
+  for window in Window.all { steps.extend([:call(window), :miss(window)]) }
+  for _ in 0..rng.below(30) {
+    window = Window.all[rng.below(3)]
+    steps.push(match rng.below(10) {
+      0..=2 => :book(Job.all[rng.below(3)], rng.below(15))
+      3 => :check_in(rng.below(2))
+      4 => :pass(rng.below(4))
+      5 => :miss(window)
+      else => :recall(window, rng.below(4))
+    })
+  }
+
+  steps
+}
+
 type Steps = List<Step> where it.size <= 60
 
 test "every call keeps the rules" (steps: Steps, seed: u32) {
@@ -298,6 +353,10 @@ test "every call keeps the rules" (steps: Steps, seed: u32) {
 
 test "in a rush of early holders, calls keep the rules and estimates come true" (seeds: [u32; 8]) {
   for seed in seeds { check_forecast(day_after(rush_steps(seed))) }
+}
+
+test "recalls keep the rules, and estimates come true after them" (seeds: [u32; 8]) {
+  for seed in seeds { check_forecast(day_after(recall_steps(seed))) }
 }
 
 test "if everyone does as expected, every estimate and place comes true" (steps: Steps, seed: u32) {

@@ -1,4 +1,5 @@
-import server/scenarios { Reply, TestClient, anonymous, main_host }
+import tasks
+import server/scenarios { Reply, TestClient, anonymous, main_host, power_loss, start }
 import ./steps {
   Center, book_at, call, called, check_in, finish, look_up, march, miss, offer, office_hours, open,
   recall, refusal, set_clock, set_up_center, status_of, take_ticket, with_server,
@@ -192,5 +193,36 @@ test "a recall gets the first refusal that fits, and the second call still comes
     expect call(center.bo, "3").json_at("ticket") == "null"
     set_clock(at("10:02:30"))
     expect called(center.bo, "3") == 1 and status_of(tickets[0]) == "called_again"
+  })
+}
+
+test "clerks who recall and call at the same time give just one second call" {
+  after_a_miss(1, (center, tickets) => {
+    for counter in ["2", "3"] { _ = open(center.bo, counter, ["passport"]) }
+    set_clock(at("10:03"))
+    replies = simulate(only: [], () => tasks.map_index(4, i => match i {
+      0 | 1 => recall(center.ann, "1", 1)
+      2 => recall(center.bo, "2", 1)
+      else => call(center.bo, "3")
+    }))
+
+    expect replies.all(reply => reply.status() is 200 | 409)
+    given = replies.filter(reply => reply.status() == 200 and reply.json_at("ticket") != "null")
+    expect given.size == 1
+    expect look_up(tickets[0]).text_at("counter") == given[0].text_at("ticket.counter")
+  })
+}
+
+test "a recall outlasts a power loss, and is safe to retry" {
+  after_a_miss(1, (center, tickets) => {
+    ann = center.ann.with_header("Idempotency-Key", "recall-1")
+    expect_recalled(ann, "1", 1)
+    power_loss()
+    start([])
+    expect status_of(tickets[0]) == "called_again"
+
+    expect miss(center.ann, "1", 1).text_at("status") == "no_show"
+    expect_recalled(ann, "1", 1)  // This is the first reply again.
+    expect status_of(tickets[0]) == "no_show"
   })
 }
