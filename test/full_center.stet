@@ -150,7 +150,7 @@ fn try_early_day() {
   add_errands_and_walk_ins(api)
   now = Clock.now()
   booked = List.filled_by(949, i => book(api, now + 30m + 1500ms * i))
-  for _ in 0..counters { _ = book(api, now + 230m) }
+  burst = List.filled_by(counters, _ => book(api, now + 230m))
 
   _ = send(api, "PUT", "/counters/0", `{"errands":["e0"]}`, 200)
   for _ in 0..999 {
@@ -168,6 +168,16 @@ fn try_early_day() {
   open_counters(api)
   check_in(api, booked[0], 201)
   _ = numbers_in_line(api)
+
+  // A recall plans for all those appointments. It takes two cancellations to spare a counter, since
+  // the early holder will have one.
+  for canceled in burst[..2] {
+    refused = send(api, "POST", "/counters/0/recall", `{"ticket":999}`, 409)
+    if refused.at("error").text() != "counter_needed" { panic("a recall was wrongly refused") }
+    _ = send(api, "DELETE", "/appointments/{canceled.at("id").text()}", "", 204)
+  }
+
+  _ = send(api, "POST", "/counters/0/recall", `{"ticket":999}`, 200)
   stop(server)
 }
 
