@@ -143,6 +143,19 @@ pub type Obstacle = due | needed
 // What keeps this counter from taking a walk-in for this errand now, if other walk-ins don't count.
 pub fn obstacle(floor: Floor, desk: Size, now: Moment, errand: ErrandIndex) -> Obstacle? {
   require desk < floor.desks.size
+  claim (result == Obstacle.due) == any each in floor.line {
+    can_call(floor, desk, now, each) and each.appointment is some(at) and at <= now
+  }
+
+  claim if result == Obstacle.needed {
+    plan.is_needed_before(floor, desk, now, none, now + floor.takes[errand])
+  }
+
+  // With none, the other counters are enough for all the appointments until the walk-in is done.
+  claim if floor.is_in_order() and result is none {
+    plan.can_spare(floor, desk, now, none, now + floor.takes[errand])
+      and is_covered_until(floor, desk, now, floor.line.size, now + floor.takes[errand])
+  }
 
   if choose(floor, desk, now, none) is some(first) and floor.line[first].is_due(now) { return :due }
   if first_need(floor, desk, now, now + floor.takes[errand]) is none { none } else { :needed }

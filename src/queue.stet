@@ -432,6 +432,42 @@ pub fn call_next(edit state: State, counter: Str, now: Moment) -> Next {
 // Gives a walk-in who missed a call their second one now, at an open counter. They go ahead of
 // other walk-ins, but not of appointments.
 pub fn recall(edit state: State, counter: Str, number: Int, now: Moment) {
+  claim if fails { identical(state, old state) }
+
+  // It's their second call, made here and now, and nothing else changes.
+  claim if succeeds {
+    turns.is_recallable(old state, number, counter)
+      and (old state).tickets.row(number) is some(was)
+      and state.tickets.row(number)
+        == Ticket { ..was, status: :second_call(Call { counter, at: now }) }
+      and state.tickets.differs_only_at(old state.tickets, number)
+      and identical(state, State { ..old state, tickets: state.tickets })
+  }
+
+  // It never takes a counter from someone who is due, and it leaves enough for those to come.
+  claim if succeeds { not turns.is_anyone_due(old state, counter, now) }
+  claim if succeeds and Floor.of(old state, now, now) returns stored {
+    any asking, desk in stored.desks {
+      desk.name == counter and any each in stored.line {
+        each.number == number
+          and plan.can_spare(stored, asking, now, none, now + stored.takes[each.errand])
+      }
+    }
+  }
+
+  // Only an appointment stands in its way, however lately they missed and whoever else is waiting.
+  claim if fails
+      and turns.is_recallable(old state, number, counter)
+      and not turns.is_anyone_due(old state, counter, now)
+      and Floor.of(old state, now, now) returns stored {
+    any asking, desk in stored.desks {
+      desk.name == counter and any each in stored.line {
+        each.number == number
+          and plan.is_needed_before(stored, asking, now, none, now + stored.takes[each.errand])
+      }
+    }
+  }
+
   require_free(state, counter)
   if state.tickets.get(number)
       is not some(Ticket { appointment: none, status: :missed_once(_), .. }) {

@@ -1,5 +1,6 @@
-// Whose turn it is, as SPEC.md and NOTES.md word it, for the claims on `queue.call_next`. Nothing
-// here runs. It reads the stored rows, and not the Floor that the code chooses from.
+// Whose turn it is, as SPEC.md and NOTES.md word it, for the claims on `queue.call_next` and
+// `queue.recall`. Nothing here runs. It reads the stored rows, and not the Floor that the code
+// chooses from.
 import ./state { State }
 import ./ticket { Call }
 
@@ -95,5 +96,27 @@ pub spec fn is_overtaken(
   walk_in.appointment is none and match ticket.appointment {
     some(at) => ticket.is_in_line() and at <= now and handles(state, counter, ticket.errand)
     none => ticket.status is :waiting and ticket.errand == walk_in.errand and number < called
+  }
+}
+
+// Whether this counter is free, and the ticket is a walk-in's who has missed one call, for an
+// errand that it handles.
+pub spec fn is_recallable(state: State, number: Int, counter: Str) -> Bool {
+  state.number_at(counter) is none
+    and state.tickets.row(number) is some(ticket)
+    and ticket.appointment is none
+    and ticket.status is :missed_once(_)
+    and handles(state, counter, ticket.errand)
+}
+
+// Whether someone whom this counter could serve has checked in, is in line, and their time has
+// come.
+pub spec fn is_anyone_due(state: State, counter: Str, now: Moment) -> Bool {
+  any number: Int {
+    state.tickets.row(number) is some(ticket)
+      and ticket.status is :waiting | :missed_once(_)
+      and ticket.appointment is some(at)
+      and at <= now
+      and handles(state, counter, ticket.errand)
   }
 }
