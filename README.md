@@ -8,6 +8,9 @@ walk-in who, going by recent service times, will be done before an appointment n
 Failing that, it calls someone who is early for their appointment, if it's being kept for them or
 they'll be done before anyone else's needs it. NOTES.md has the finer rules.
 
+A walk-in who misses their call gets a second after two minutes. If they turn up sooner, a clerk can
+recall them.
+
 Once a manager sets the opening hours, the kiosk and the appointment book keep to them. Each
 midnight then turns away those left waiting for a first call, and closes the free counters.
 
@@ -52,6 +55,7 @@ Customers have no accounts. A ticket's `id` is their secret, which the kiosk can
 | clerk | `PUT /counters/:counter` | `{errands}`. Opens it, or changes its errands |
 | clerk | `GET /counters`, `DELETE /counters/:counter` | |
 | clerk | `POST /counters/:counter/call` | Gives the `ticket` that's called, or null. `held_until` is set if people are waiting, but the counter is kept for an appointment |
+| clerk | `POST /counters/:counter/recall` | `{ticket}`, which is its number. Gives a walk-in who is `missed_once` their second call now, even if other walk-ins are in line. Answers as a call does, or is refused as below |
 | clerk | `POST /counters/:counter/finish`, `…/miss` | `{ticket}`, which is its number |
 | manager | `PUT /errands/:errand`, `DELETE /errands/:errand` | The first takes `{name, minutes}` |
 | manager | `PUT /hours` | `{zone, week, dates}`, as below. Answers as the `GET` does, and counts those bookings in `bookings_outside` |
@@ -59,6 +63,16 @@ Customers have no accounts. A ticket's `id` is their secret, which the kiosk can
 | manager | `GET /reports/waits` | Estimated against actual waits: overall, by kind and by errand |
 | manager | `GET /reports/tickets` | The same for each ticket |
 | manager | `GET /accounts`, `POST /accounts`, `DELETE /accounts/:id` | The second takes `{name, password, role}`. Only lower roles can be added or removed |
+
+A recall that can't be made gets 409, with the first of these codes that fits:
+
+| Code | Why |
+|-|-|
+| `counter_busy` | The counter has a customer |
+| `not_missed` | The number isn't that of a walk-in who is `missed_once`. It may be unknown, or an appointment's |
+| `wrong_errand` | The counter doesn't handle the ticket's errand |
+| `appointment_due` | A checked-in appointment that the counter handles is due, and goes first |
+| `counter_needed` | An appointment needs the counter before the walk-in would be done |
 
 The hours are set whole. A weekday that's left out is closed. `dates` is optional and overrides the
 week, with null for closed. Times run from 00:00 to 23:59.
@@ -122,6 +136,15 @@ over.
 - However far the clock is set back, a walk-in's time to come back ends within four minutes, and no
   counter is expected to be busy for longer than its customer's whole service.
 
+**Proved of a recall** (`queue.recall`):
+- It's only made by a free counter that handles the errand, for a walk-in who is `missed_once`. It's
+  their second call, and changes nothing else, including their saved wait.
+- It isn't made while a due appointment that the counter handles is in line, and it leaves enough
+  other counters for the appointments, in the same sense as a walk-in's call above.
+- Such a walk-in is only refused for a due appointment, or one that needs the counter before they'd
+  be done. The two minutes, other walk-ins and the hours don't stop it.
+- A refused recall changes nothing. Which code it gets is only tested.
+
 **Proved of a ticket** (src/queue.stet and src/ticket_routes.stet):
 - A walk-in gets one only if the errand is offered, the line has room and we're open. That's enough
   if no hours are set, if they ask for it anyway, or if an open counter handles the errand and their
@@ -141,7 +164,7 @@ over.
   one off.
 - Which midnight is due, and that the day is ended within a minute of it, is only tested.
 
-Those three lists are about the functions that the routes and the clock call. That they're passed the
+Those four lists are about the functions that the routes and the clock call. That they're passed the
 right values, and that the routes send their answers, is only tested.
 
 **Checked at run time, before each change is saved:** no two tickets have the same id or are at the
@@ -160,5 +183,5 @@ the limits on errands and counters.
   zones have in 2027. Also which refusal is given, that it changes nothing, which bookings are
   counted and marked as outside the hours, and that a day still ends after a crash or a fast clock.
 - Service times, actual waits and the reports, booking, finishing, clearing the queue, withdrawing an
-  errand, who may use each route, clerks calling at the same time, and that a ticket outlasts a crash
-  or a power loss.
+  errand, who may use each route, clerks calling and recalling at the same time, and that a ticket
+  outlasts a crash or a power loss.
