@@ -96,80 +96,87 @@ week, with null for closed. Times run from 00:00 to 23:59.
 
 ## What's proved, and what isn't
 
-The proofs take the store library's word for how it keeps rows, and don't rule out a panic, which
-fails one request and saves nothing. Times in them are expected times, and a real service may run
-over.
+These limits apply to all the proofs:
+- They trust the store library to keep its rows. A change can still fail by a panic, or by running
+  out of time or memory, and then none of it is saved.
+- They go by expected times, and suppose that every open counter has its clerk. A service that has
+  run over is expected to end in a minute, even if it was left unfinished yesterday. So an
+  appointment can still start late.
+- Apart from the first list, they're about the functions that the routes and the clock call. That
+  those get the right values, and that the routes send their answers, is only tested.
 
 **Proved of every change that's saved,** whichever route makes it (src/state.stet):
 - Walk-ins for an errand get their first calls in ticket order.
-- A counter doesn't call a walk-in while a due appointment that it handles is in line. That
-  goes by the time at which the call is made.
+- A counter doesn't call a walk-in while someone whom it could serve has checked in, is in line, and
+  is due for their appointment.
 - A call is to an open counter that handles the errand, and a counter doesn't close on a customer.
 - After a first missed call, a ticket can only be called again or given up. It's a no-show only after
   its second call, and never gets a third.
-- No change that's made in an account's name gives a ticket up. Anyone who has its id can, and that
-  includes whoever issued it.
+- Being signed in doesn't let anyone give up a ticket. Having its id does, and whoever issued it or
+  checked its booking in has seen that.
 - No ticket is removed, no number is used twice, and a saved estimate is never rewritten.
-- No change deletes more than 10,000 bookings.
+- Bookings are deleted at most 10,000 at a time. That only canceled or lapsed ones go is only tested.
 - No walk-in ticket is issued while we're closed, and no booking is made for a time when we're
   closed. Working out those times from the hours is only tested.
 
-**Proved of the choice of whom to call** (src/dispatch.stet and `queue.call_next`):
-- If a due appointment can be called at this counter, one is, and it's the earliest.
-- A walk-in who is ready for a call gets it when a free counter for their errand asks, unless a due
-  appointment or an earlier walk-in does, or an appointment needs the counter before they'd be done.
+**Proved of the choice of whom to call** (src/dispatch.stet and `queue.call_next`). An *early holder*
+has checked in before their appointment's time. A counter is *held* when it's kept idle though people
+are waiting for it. An appointment *needs* a counter if no other is expected to be free for it on
+time, when they're handed out as NOTES.md says (src/plan.stet).
+- If any checked-in appointments that a counter handles are due, it calls the earliest.
+- A waiting walk-in is called when a free counter for their errand asks, unless it calls a due
+  appointment or an earlier walk-in, or an appointment needs it before they'd be done.
 - Both of those hold for a second call too, from two minutes after a walk-in's miss, or from an
   appointment's time. No proof says that a clerk will ask, or that a gap will come.
-- A walk-in is only called if the other counters are enough, together, for all the appointments that
-  this one handles and that begin before they'd be done. One that it doesn't handle can still be
-  made late, if its own counter has to stand in for this one.
-- So is an early holder, for everyone else's appointments, whether earlier, at the same time or
-  later. The exception is a counter that their own appointment is the first to need. That one goes to
-  them even if a booking after theirs has no other.
-- A counter is only held for an appointment that needs it, and when nobody whom it could call would
+- A counter only calls a walk-in if the other counters can cover all the appointments that it handles
+  and that begin before the walk-in would be done. An appointment that it doesn't handle can still be
+  made late, if its own counter has to cover for this one.
+- The same goes for calling an early holder, with their own appointment left out. But if theirs is the
+  first to need the counter, they can be called even though a later booking has no other counter.
+- A counter is only held for an appointment that needs it, and only if nobody whom it could call would
   be done by then. It isn't held if the first early holder whom it could call would be done before
   anyone else's appointment needs it.
-- "Needs" means what NOTES.md says, as written out in src/plan.stet. Where counters differ, a
-  cleverer arrangement might spare one that's held. That none would if they're alike is only tested.
+- Where counters handle different errands, one may be held that a cleverer arrangement would spare.
+  That this never happens when they all handle the same errands is only tested.
 - The choice is made from the stored line, bookings, counters and expected times (src/floor.stet).
   That it counts each ticket and booking exactly once is only tested.
-- However far the clock is set back, a walk-in's time to come back ends within four minutes, and no
-  counter is expected to be busy for longer than its customer's whole service.
+- However far the clock is set back, a walk-in who missed a call is ready for their second within
+  four minutes, and no counter is expected to be busy for longer than its customer's whole service.
 
 **Proved of a recall** (`queue.recall`):
 - It's only made by a free counter that handles the errand, for a walk-in who is `missed_once`. It's
   their second call, and changes nothing else, including their saved wait.
-- It isn't made while a due appointment that the counter handles is in line, and it leaves enough
-  other counters for the appointments, in the same sense as a walk-in's call above.
-- Such a walk-in is only refused for a due appointment, or one that needs the counter before they'd
-  be done. The two minutes, other walk-ins and the hours don't stop it.
+- It isn't made while a due appointment that the counter handles is in line. As with any walk-in's
+  call, the other counters have to be able to cover this one's appointments.
+- A free counter's recall of such a walk-in is only refused for a due appointment, or one that needs
+  the counter before they'd be done. The two minutes, other walk-ins and the hours don't stop it.
 - A refused recall changes nothing. Which code it gets is only tested.
 
 **Proved of a ticket** (src/queue.stet and src/ticket_routes.stet):
-- A walk-in gets one only if the errand is offered, the line has room and we're open. That's enough
-  if no hours are set, if they ask for it anyway, or if an open counter handles the errand and their
-  wait ends before closing.
-- Unless they asked for it anyway, the wait that's printed on a walk-in's ticket ends before closing.
+- A walk-in gets one only if the errand is offered, the line has room and we're open. They then
+  always get one if no hours are set, if they ask for it `anyway`, or if an open counter handles the
+  errand and their wait ends before closing.
+- Unless they asked for it `anyway`, the wait that's printed on a walk-in's ticket ends before closing.
+  That's no promise that they'll be called by then, since later bookings can go ahead of them.
 - A booking's holder gets one just when the errand is offered, the line has room, they come in time
   and they haven't checked in already, whatever the hours.
-- A new ticket says just what a look-up at that instant would, including its place and wait, and that
-  wait is the one that's saved.
+- A new ticket says just what a look-up at its `issued_at` would, including its place and wait. That
+  wait is the one that's saved for the reports.
 - It takes a ticket's own id to give it up, and that's enough while it's in line.
 
 **Proved of the end of a day** (src/day_end.stet):
 - It turns away just the tickets that are waiting for a first call and were issued before its
   midnight, except for appointments at or after it. So nobody loses a second call.
-- It closes just the free counters that were opened before then, and changes no booking or number.
-- Setting the hours changes no ticket, counter or booking, and neither makes an end due nor calls
-  one off.
+- It closes just the free counters that were opened before then. It changes no booking, and ticket
+  numbers carry on.
+- Setting the hours changes no ticket, counter or booking. It doesn't end a day, or stop one from
+  ending whose midnight has just passed.
 - Which midnight is due, and that the day is ended within a minute of it, is only tested.
 
-Those four lists are about the functions that the routes and the clock call. That they're passed the
-right values, and that the routes send their answers, is only tested.
-
-**Checked at run time, before each change is saved:** no two tickets have the same id or are at the
-same counter, only its clerk or a manager changes a counter unless the end of its day closes it, and
-the limits on errands and counters.
+**Checked at run time, before each change is saved:**
+- No two tickets have the same id, or are at the same counter.
+- Only its clerk or a manager changes or closes a counter, unless the end of its day closes it.
+- There are at most 100 errands and 50 open counters.
 
 **Only tested:**
 - Estimates and places. On generated days, they come true to the second when everyone does as
