@@ -57,3 +57,57 @@ README.md or NOTES.md names or implies each of these, and each was seen. The wor
     nobody back.
 11. **A recall is refused with the customer standing there** if an appointment is due, even when
     another counter is free for it. The ticket doesn't list `appointment_due` or `counter_needed`.
+
+## 2027-01-07, at a998383
+
+**No bug found.** This review looked where the one above didn't.
+
+### What was tried
+On the built server:
+- 900 random centers, with up to 12 mixed counters and bookings at odd milliseconds, against a
+  separate model of NOTES.md. All 12,822 answers to a call agreed, and so did 8,036 new tickets'
+  places and waits, to within a second.
+- Opening times and bookings at each edge of the hours in 598 zones, around the clock changes of
+  2028, 2040, 2100 and 9998, against Python's zoneinfo. 585 agreed. The other 13, in Canada, Morocco,
+  Western Sahara and Moldova, seem to differ because the program has newer rules (2026f, and not
+  2025b). There was no copy of those to check against.
+- Every write but a login sent twice under one `Idempotency-Key`, and the queue's writes again after
+  a kill and a clean stop. A ticket's key was also sent from a new session and from another account.
+  Nothing was done twice.
+- A million tickets: a restart took 2 s, and the whole report 0.5 s, or 1.5 s under a flood on the
+  board. Four more crowded days that were built to slow the forecast: the slowest reply took 0.16 s.
+- Bookings a fraction of a millisecond apart and on a leap second, paged across restarts. A list of
+  252 accounts. No ticket's id was in the log.
+
+In scenes with a set clock: gaps 13 to 17 below.
+
+Seen, but not counted as bugs:
+- `POST /password` ends the caller's token and answers with a new one, so a retry gets 401. README.md
+  doesn't say so.
+- With 731,000 tickets filling a limit of 128 MB, new ones got 507 under load, and the whole of
+  `GET /reports/waits` got 500 `over_cpu`, even after a restart. A shorter period worked, and so did
+  160 MB.
+
+### More known gaps, for the owner to decide
+README.md or NOTES.md names or implies each of these, and each was seen. The worst are first.
+
+12. **An admin can't be removed, or have a leaked password replaced by anyone else.** Starting with a
+    new `ADMIN_PASSWORD` silently leaves the old one working. A new `ADMIN_NAME` adds a second admin,
+    but removing the first gets 403 `outranked`. So an admin who has left keeps full access.
+13. **One late finish can make the kiosk refuse people.** The first passport (10 minutes) is called
+    at 09:00, and only reported finished at 12:00. A passport is then expected to take 95 minutes,
+    and the fifth walk-in at noon gets `unlikely_today`, with five hours to go. Nothing is trimmed
+    until there are four times. Saving the errand again with 10 minutes doesn't reset it.
+14. **A holder who is five seconds late can wait four hours.** A lone counter is held from 09:00 for a
+    booking at 10:00. At 10:00 it calls a 240-minute walk-in, and the holder who checks in at
+    10:00:05 is told 14,395 seconds. Check-in allows 15 minutes, but the counter allows none.
+15. **A missed call never lapses.** Two walk-ins for a 240-minute errand miss a call at 16:58 and go
+    home. A week later they're still in line, so the first walk-in at 09:00 gets `unlikely_today`,
+    and the errand can't be withdrawn. Clearing the queue spares them, so a clerk has to call and
+    miss each one.
+16. **Checking in early can cost a call.** Someone checks in at 09:00 for 10:00, steps out, and is
+    called at once. Back at 09:01, they can't be called or recalled, though the counter is idle. One
+    miss at 10:00 then makes them a `no_show`.
+17. **A new ticket's wait supposes that a held clerk asks again at once.** At 09:00 the only counter
+    is told `held_until` 09:09. A 2-minute walk-in then comes, and is told a wait of 0. A clerk who
+    waits until 09:09 won't call them, and README.md doesn't tell clerks to keep asking.
