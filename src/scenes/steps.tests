@@ -137,3 +137,15 @@ pub fn with_hours(scene: fn(Center)) {
     scene(center)
   })
 }
+
+// A center with no hours, where Ann opens counter 1 for passports at that time. Its clock only
+// moves when it's set.
+pub fn with_counter_at(start: Moment, scene: fn(Center)) {
+  with_server(() => {
+    main_host().set_clock_speed(0)
+    set_clock(start)
+    center = set_up_center()
+    expect open(center.ann, "1", ["passport"]).status() == 200
+    scene(center)
+  })
+}
