@@ -136,6 +136,9 @@ pub fn Floor.of(state: State, now: Moment, until: Moment) -> Floor {
 
   claim every desk in result.desks { desk.free_at <= now + 240m }
 
+  // Every call and estimate is made from a floor, so none relies on a counter that was forgotten.
+  claim every desk in result.desks { not state.is_long_overdue(desk.name, now) }
+
   // Each open counter is there once, and so a plan can't use one twice.
   claim is_permutation(
     result.desks.map(desk => desk.name),

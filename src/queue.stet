@@ -91,6 +91,15 @@ pub fn walk_in(
 
   claim if succeeds and not anyway { ends_before_closing(old state, now, result.1.wait_seconds) }
 
+  // Nor do they take a chance on a counter that was forgotten.
+  claim if succeeds and not anyway and (old state).calendar() is not none {
+    any name: Text {
+      (old state).counters.row(name) is some(counter)
+        and counter.errands.has(errand)
+        and not (old state).is_long_overdue(name, now)
+    }
+  }
+
   // While we're open and have room, only someone who would rather not take a chance is refused.
   claim if fails and has_room(old state, errand, 1000) and (old state).is_open(now) {
     not anyway

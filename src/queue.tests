@@ -27,13 +27,16 @@ type Step =
   | call(Window)
   | miss(Window)
   | recall(Window, from_last: Pick)
+  | forget(Window)
   | pass(minutes: Pick)
+  | pass_an_hour
 
 data Booking { id: Text, job: Job, at: Moment }
 data Person { number: Int, job: Job, at: Moment?, calls: Int = 0, back_at: Moment? = none }
-data Serving { person: Person, until: Moment }
+data Serving { person: Person, until: Moment, is_forgotten: Bool = false }
 
-// Every service takes just its job's minutes, so the expected times never change.
+// A service takes just its job's minutes, unless its clerk forgets to report it. The expected times
+// never change.
 data Day {
   state: State,
   now: Moment = Moment.from_seconds(1_800_000_000),
@@ -105,7 +108,9 @@ fn Day.take_step(edit self, step: Step) {
       expect @state.ticket(person.number).is_in_line() == (person.calls == 1)
     }
     :recall(window, pick) => if pick < @line.size { @recall(window, @line[@line.size - 1 - pick]) }
+    :forget(window) => if edit @serving.get(window) is some(serving) { serving.is_forgotten = true }
     :pass(minutes) => for _ in 0..minutes { @tick() }
+    :pass_an_hour => for _ in 0..60 { @tick() }
   }
 }
 
@@ -130,11 +135,21 @@ fn Day.check_issued(self, number: Int, told: Prospect) {
 fn Day.tick(edit self) {
   @now += 1m
   for window in Window.all {
-    Serving { person, until } = @serving.get(window) else continue
-    if until > @now { continue }
+    Serving { person, until, is_forgotten } = @serving.get(window) else continue
+    if is_forgotten or until > @now { continue }
     finish(edit @state, window.name, person.number, @now)
+    @state.errands.put(person.job.name, Errand(person.job.name, person.job.minutes))
     _ = @serving.swap_remove(window)
   }
+}
+
+fn Day.free_at(self, window: Window) -> Moment {
+  until = @serving.get(window)?.until else return @now
+  if until > @now { until } else { @now + 1m }
+}
+
+fn Day.is_stalled(self, window: Window) -> Bool {
+  @serving.get(window) is some(serving) and @now > serving.until + 1h
 }
 
 // The appointments that would begin before a job that starts now has ended.
@@ -220,15 +235,16 @@ fn Day.check_gaps(self, window: Window, jobs: [Job], callable: [Person], person:
   if called.at is not none { return }
   for (job, at) in @appointments_during(called.job) {
     if not jobs.has(job) { continue }
-    expect @open.any((other, handled) => {
-      other != window and handled.has(job) and (@serving.get(other)?.until else @now) <= at
+    expect @working_windows().any(other => {
+      other != window and @open[other].has(job) and @free_at(other) <= at
     })
   }
 }
 
-// Those with the fewest errands come first.
-fn Day.open_windows(self) -> List<Window> {
-  @open.keys().sorted_by(window => (Set.of(@open[window]).size, Int(window)))
+// Those that are open and not stalled, with the fewest errands first.
+fn Day.working_windows(self) -> List<Window> {
+  working = @open.keys().filter(window => not @is_stalled(window))
+  working.sorted_by(window => (Set.of(@open[window]).size, Int(window)))
 }
 
 // An appointment that's still to be served. It has a `number` if its holder has checked in.
@@ -244,10 +260,10 @@ fn Day.first_to_need(self, window: Window, left_out: Int?) -> Slot? {
     .filter(each => each.at > @now)
     .map(each => Slot { job: each.job, at: each.at, number: none })
 
-  var free_at = Map.of(Window.all, each => (each, @serving.get(each)?.until else @now))
+  var free_at = Map.of(Window.all, each => (each, @free_at(each)))
   for slot in (here + coming).sorted_by(each => each.at) {
     start = max(slot.at, @now)
-    others = @open_windows().filter(each => each != window and @open[each].has(slot.job))
+    others = @working_windows().filter(each => each != window and @open[each].has(slot.job))
     soonest = others.min_by(each => max(free_at[each], start))
     if @open[window].has(slot.job) and others.all(each => free_at[each] > start) { return slot }
     if soonest is some(other) {
@@ -344,6 +360,20 @@ fn recall_steps(seed: u32) -> List<Step> {
   steps
 }
 
+// Clerks who forget their customers. It ends around the time that their counters stall.
+fn forgetful_steps(seed: u32) -> List<Step> {
+  var rng = random.new(seed), steps = List<Step>()
+  steps.push(:open(:c, Job.all[rng.below(3)], :long))
+  for _ in 0..4 { steps.push(:walk_in(Job.all[rng.below(3)])) }
+  for window in Window.all {
+    if rng.below(2) == 0 { steps.extend([:call(window), :forget(window)]) }
+  }
+
+  steps.push(:pass_an_hour)
+  for _ in 0..rng.below(10) { steps.push(:pass(rng.below(4))) }
+  steps
+}
+
 type Steps = List<Step> where it.size <= 60
 
 test "every call keeps the rules" (steps: Steps, seed: u32) {
@@ -357,6 +387,12 @@ test "in a rush of early holders, calls keep the rules and estimates come true" 
 
 test "recalls keep the rules, and estimates come true after them" (seeds: [u32; 8]) {
   for seed in seeds { check_forecast(day_after(recall_steps(seed))) }
+}
+
+test "no call or estimate relies on a stalled counter" (seed: u32) {
+  for later in [rush_steps(seed), recall_steps(seed), busy_steps(seed)] {
+    check_forecast(day_after(forgetful_steps(seed) + later))
+  }
 }
 
 test "if everyone does as expected, every estimate and place comes true" (steps: Steps, seed: u32) {
@@ -414,7 +450,14 @@ fn check_forecast(take before: Day) {
   // Those who are late aren't expected. Of the counters, those with the fewest errands ask first.
   day.bookings.retain(each => each.at > start)
   day.held_until = Map()
-  windows = day.open_windows()
+  windows = day.working_windows()
+
+  // A forgotten service ends when it's expected to, unless its counter has stalled.
+  for window in windows {
+    person = copy (day.serving.get(window) else continue).person
+    day.serving[window] = Serving { person, until: day.free_at(window) }
+  }
+
   while day.now <= start + 24h
       and actual.size < told.count((_, each) => each.wait_seconds is not none) {
     while day.bookings.find_where(each => each.at == day.now) is some(i) {
@@ -439,9 +482,9 @@ fn check_forecast(take before: Day) {
     expect actual.get(number) == if prospect.wait_seconds is none { none } else { some(prospect) }
   }
 
-  // Nobody is left without an estimate while a counter handles their errand.
+  // Nobody is left without an estimate while a working counter handles their errand.
   for person in day.line.filter(each => told.has(each.number)) {
-    expect not day.open.any((_, jobs) => jobs.has(person.job))
+    expect not windows.any(window => day.open[window].has(person.job))
   }
 }
 

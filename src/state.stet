@@ -112,6 +112,15 @@ pub fn State.number_at(self, counter: Str) -> Int? {
   @tickets.find(it => it.at_counter, counter)?.0
 }
 
+// Whether the counter's service has run more than an hour past its errand's expected time.
+pub spec fn State.is_long_overdue(self, counter: Str, now: Moment) -> Bool {
+  @number_at(counter) is some(number)
+    and @tickets.row(number) is some(ticket)
+    and ticket.current_call() is some(call)
+    and @errands.row(ticket.errand) is some(errand)
+    and now - call.at > Duration.from_seconds(errand.expected_seconds()) + 1h
+}
+
 // The time for a read to estimate from. If the clock is set back by up to a minute, the store's
 // time stands still until it catches up. So this does too, or a new ticket would differ from its
 // look-up.
