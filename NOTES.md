@@ -22,6 +22,7 @@ None.
 12. Unless I asked for it anyway, the wait printed on my walk-in ticket ends before closing.
 13. The end of a day takes away nobody's second call, and nothing that belongs to the new day.
 14. A refused recall changes nothing, and I'm still owed any call that I was owed.
+15. Neither my wait nor my appointment relies on a stalled counter.
 
 Until a manager sets the hours, we never close and no day ends.
 
@@ -54,16 +55,20 @@ Until a manager sets the hours, we never close and no day ends.
   the rest. A service of under a second or over four hours is ignored.
 - An appointment needs a counter if no other is expected to be free for it on time. That's found by
   handing appointments out in order of time, to the counters with the fewest errands first, and not
-  by trying every arrangement. A service that has run over is expected to end in a minute.
+  by trying every arrangement. A service that has run over is expected to end in a minute, until its
+  counter stalls.
 - So where counters handle different errands, one can be held that could have been spared, and an
   early holder can get the only counter for a later booking. A counter is never held for an errand
   that it doesn't handle, though its walk-in can make such an appointment late. src/dispatch.tests
   ends with an example of each.
+- A stalled counter stays stalled even if its errand is later expected to take longer. It still
+  counts toward the 50, and keeps its errands from being withdrawn.
 - A booking keeps a counter whether or not its holder has checked in, but only until its time.
-- An estimate supposes that the open counters stay open, everyone answers their call, nobody is
-  recalled, and every booking's holder comes just on time. A clerk who is told to hold is supposed to
-  ask again at that time, or when someone becomes due or is back for a second call. There's no
-  estimate if all that wouldn't reach the ticket in 24 hours.
+- An estimate supposes that the open counters stay open, just those that are stalled now stay
+  stalled, everyone answers their call, nobody is recalled, and every booking's holder comes just on
+  time. A clerk who is told to hold is supposed to ask again at that time, or when someone becomes
+  due or is back for a second call. There's no estimate if all that wouldn't reach the ticket in 24
+  hours.
 - So that the kiosk stays prompt, an estimate supposes at most 400 asks that come early and end in a
   hold. After those, a held clerk only asks early for someone who is due or would be done in time.
 - A look-up is always fresh, and plays the queue forward. With a full line and 50 counters, four

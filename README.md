@@ -11,6 +11,10 @@ they'll be done before anyone else's needs it. NOTES.md has the finer rules.
 A walk-in who misses their call gets a second after two minutes. If they turn up sooner, a clerk can
 recall them.
 
+A counter is *stalled* once its service has run more than an hour past the errand's expected time.
+Until its finish or miss is reported, it doesn't count as open for estimates and places, for the
+kiosk's `no_counter`, or for covering an appointment. It keeps its customer, and is worked as usual.
+
 Once a manager sets the opening hours, the kiosk and the appointment book keep to them. Each
 midnight then turns away those left waiting for a first call, and closes the free counters.
 
@@ -53,7 +57,7 @@ Customers have no accounts. A ticket's `id` is their secret, which the kiosk can
 | clerk | `POST /appointments` | `{errand, at, name}`. Gives the `id` to check in with, or is refused as `outside_hours` |
 | clerk | `GET /appointments`, `DELETE /appointments/:id` | The list has `outside_hours` true for a booking to come that new hours have left outside |
 | clerk | `PUT /counters/:counter` | `{errands}`. Opens it, or changes its errands |
-| clerk | `GET /counters`, `DELETE /counters/:counter` | |
+| clerk | `GET /counters`, `DELETE /counters/:counter` | The list says whether each is `stalled` |
 | clerk | `POST /counters/:counter/call` | Gives the `ticket` that's called, or null. `held_until` is set if people are waiting, but the counter is kept for an appointment |
 | clerk | `POST /counters/:counter/recall` | `{ticket}`, which is its number. Gives a walk-in who is `missed_once` their second call now, even if other walk-ins are in line. Answers as a call does, or is refused as below |
 | clerk | `POST /counters/:counter/finish`, `…/miss` | `{ticket}`, which is its number |
@@ -93,15 +97,16 @@ week, with null for closed. Times run from 00:00 to 23:59.
   for each UTC day, however far ahead. Walk-ins are refused once 1,000 people are in line, and
   check-ins at 2,000. Tickets and past bookings, with their names, are kept for good, in memory as
   well as on disk.
+- A service can run an hour over before its counter is stalled.
 
 ## What's proved, and what isn't
 
 These limits apply to all the proofs:
 - They trust the store library to keep its rows. A change can still fail by a panic, or by running
   out of time or memory, and then none of it is saved.
-- They go by expected times, and suppose that every open counter has its clerk. A service that has
-  run over is expected to end in a minute, even if it was left unfinished yesterday. So an
-  appointment can still start late.
+- They go by expected times, and suppose that every open counter has its clerk unless it's stalled.
+  Until then, a service that has run over is expected to end in a minute. So an appointment can
+  still start late.
 - Apart from the first list, they're about the functions that the routes and the clock call. That
   those get the right values, and that the routes send their answers, is only tested.
 
@@ -140,6 +145,9 @@ time, when they're handed out as NOTES.md says (src/plan.stet).
   That this never happens when they all handle the same errands is only tested.
 - The choice is made from the stored line, bookings, counters and expected times (src/floor.stet).
   That it counts each ticket and booking exactly once is only tested.
+- The counters that calls, recalls and estimates go by are just the open ones that aren't stalled.
+  Saving an errand with `State.put_errand` brings no stalled one back. That a finish and a manager's
+  change both do that, and that a report ends the stall, is only tested.
 - However far the clock is set back, a walk-in who missed a call is ready for their second within
   four minutes, and no counter is expected to be busy for longer than its customer's whole service.
 
@@ -154,10 +162,11 @@ time, when they're handed out as NOTES.md says (src/plan.stet).
 
 **Proved of a ticket** (src/queue.stet and src/ticket_routes.stet):
 - A walk-in gets one only if the errand is offered, the line has room and we're open. They then
-  always get one if no hours are set, if they ask for it `anyway`, or if an open counter handles the
-  errand and their wait ends before closing.
-- Unless they asked for it `anyway`, the wait that's printed on a walk-in's ticket ends before closing.
-  That's no promise that they'll be called by then, since later bookings can go ahead of them.
+  always get one if no hours are set, if they ask for it `anyway`, or if an open counter that isn't
+  stalled handles the errand and their wait ends before closing.
+- With hours, unless they asked for it `anyway`, such a counter does handle it, and the wait that's
+  printed on a walk-in's ticket ends before closing. That's no promise that they'll be called by
+  then, since later bookings can go ahead of them.
 - A booking's holder gets one just when the errand is offered, the line has room, they come in time
   and they haven't checked in already, whatever the hours.
 - A new ticket says just what a look-up at its `issued_at` would, including its place and wait. That

@@ -27,20 +27,30 @@ fn require_own(state: State, tx: Tx, counter: Str) {
   }
 }
 
-data CounterView { counter: Text, clerk: Text, errands: List<Text>, ticket: TicketView? }
+data CounterView {
+  counter: Text,
+  clerk: Text,
+  errands: List<Text>,
+  ticket: TicketView?,
+  stalled: Bool,
+}
+
 CounterView is Json { writes_null = true }
 
-fn view(state: State, name: Str) -> CounterView {
+fn view(state: State, name: Str, now: Moment) -> CounterView {
   counter = state.counter(name)
   ticket = state.number_at(name).map(number => views.ticket(state, number))
-  CounterView { counter: name, clerk: counter.clerk, errands: counter.errands, ticket }
+  stalled = state.is_stalled(name, now)
+  CounterView { counter: name, clerk: counter.clerk, errands: counter.errands, ticket, stalled }
 }
 
 data Counters is Json { counters: List<CounterView> }
 
 fn list(_: Clerk, request: Request) -> Counters {
+  clock = Clock.now()
   database.read(request, state => {
-    Counters { counters: state.counters.all().keys().map(name => view(state, name)) }
+    now = state.time_at(clock)
+    Counters { counters: state.counters.all().keys().map(name => view(state, name, now)) }
   })
 }
 
@@ -54,7 +64,7 @@ fn open(clerk: Clerk, request: Request, counter: Slug, opening: Opening) -> Resp
     owner = state.counters.get(counter)?.clerk else tx.user_id
     errands = Set.of(opening.errands.map<Text>(errand => errand)).keys()
     queue.open_counter(edit state, counter, Counter { clerk: owner, errands, opened_at: tx.now })
-    http.json_of(200, view(state, counter))
+    http.json_of(200, view(state, counter, tx.now))
   })
 }
 

@@ -35,14 +35,14 @@ fn list(_: Anyone, request: Request) -> Errands {
 }
 
 fn offer(manager: Manager, request: Request, errand: Slug, offer: Offer) -> Response {
-  database.write(request, manager, (state, _) => {
+  database.write(request, manager, (state, tx) => {
     // A new guess says that the work has changed, so the old times no longer apply.
     offered = match state.errands.get(errand) {
       some(known) if known.minutes == offer.minutes => Errand { ..known, name: offer.name }
       else => Errand(offer.name, offer.minutes)
     }
 
-    state.errands.put(errand, offered)
+    state.put_errand(errand, offered, tx.now)
     http.json_of(200, view(errand, offered))
   })
 }

@@ -28,7 +28,7 @@ pub data Customer { number: Int, errand: ErrandIndex, appointment: Moment?, not_
 
 pub fn Customer.is_due(self, now: Moment) -> Bool { @appointment is some(at) and at <= now }
 
-// An open counter, and when it's expected to be free.
+// An open counter that isn't stalled, and when it's expected to be free.
 pub data Desk { name: Text, handles: [Bool; 100], free_at: Moment }
 
 fn Desk.errand_count(self) -> Size { @handles.count(is_handled => is_handled) }
@@ -139,11 +139,8 @@ pub fn Floor.of(state: State, now: Moment, until: Moment) -> Floor {
   // Every call and estimate is made from a floor, so none relies on a counter that was forgotten.
   claim every desk in result.desks { not state.is_long_overdue(desk.name, now) }
 
-  // Each open counter is there once, and so a plan can't use one twice.
-  claim is_permutation(
-    result.desks.map(desk => desk.name),
-    state.counters.entries().map(((name, _)) => name),
-  )
+  // Each open counter that isn't stalled is there once, and so a plan can't use one twice.
+  claim is_permutation(result.desks.map(desk => desk.name), state.working_counters(now))
 
   // No booking is left out that a service which begins by `until` could run into.
   claim has_bookings(result.line, state, now, until + 240m)
@@ -152,7 +149,7 @@ pub fn Floor.of(state: State, now: Moment, until: Moment) -> Floor {
   var line = ticket_holders(state, errands, now) + expected_arrivals(state, errands, now, until)
   line.sort_by(each => (each.appointment is none, each.appointment else now, each.number))
 
-  var desks = open_desks(state, errands, now)
+  var desks = working_desks(state, errands, now)
   desks.sort_by(desk => desk.errand_count())
   Floor { line, desks, takes: expected_times(state.errands) }
 }
@@ -276,8 +273,11 @@ fn bookings_between(state: State, now: Moment, end: Moment) -> List<Appointment>
   state.appointments.all_by(it => it.at).after(now).through(end).values()
 }
 
-fn open_desks(state: State, errands: Map<Text, ErrandIndex>, now: Moment) -> List<Desk> {
-  state.counters.all().to_list().map(((name, counter)) => {
+fn working_desks(state: State, errands: Map<Text, ErrandIndex>, now: Moment) -> List<Desk> {
+  claim result.map(desk => desk.name) == state.working_counters(now)
+
+  state.working_counters(now).map(name => {
+    counter = state.counter(name)
     Desk { name, handles: handled(errands, counter.errands), free_at: free_at(state, name, now) }
   })
 }
@@ -295,6 +295,7 @@ pub spec fn is_same_queue(a: State, b: State) -> Bool {
     and identical(a.counters, b.counters)
     and identical(a.appointments, b.appointments)
     and a.last_number == b.last_number
+    and a.stalled_calls == b.stalled_calls
     and every number: Int {
       match (a.tickets.row(number), b.tickets.row(number)) {
         (some(x), some(y)) =>

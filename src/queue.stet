@@ -94,9 +94,9 @@ pub fn walk_in(
   // Nor do they take a chance on a counter that was forgotten.
   claim if succeeds and not anyway and (old state).calendar() is not none {
     any name: Text {
-      (old state).counters.row(name) is some(counter)
+      (old state).is_working(name, now)
+        and (old state).counters.row(name) is some(counter)
         and counter.errands.has(errand)
-        and not (old state).is_long_overdue(name, now)
     }
   }
 
@@ -104,17 +104,18 @@ pub fn walk_in(
   claim if fails and has_room(old state, errand, 1000) and (old state).is_open(now) {
     not anyway
       and (old state).calendar() is not none
-      and (not (old state).has_counter_for(errand)
+      and (not (old state).has_working_counter_for(errand, now)
         or (if forecast.prospect(state, state.last_number, now) returns found {
           not ends_before_closing(old state, now, found?.wait_seconds)
         }))
   }
 
+  has_counter = state.has_working_counter_for(errand, now)
   number = join_line(edit state, Ticket { id, errand, issued_at: now })
   calendar = state.calendar() else return save_estimate(edit state, number)
   closing = calendar.closes_at(now) else fail error.conflict("We're closed.", code: "closed")
   if anyway { return save_estimate(edit state, number) }
-  if not state.has_counter_for(errand) {
+  if not has_counter {
     fail error.conflict("No open counter handles that errand.", code: "no_counter")
   }
 
@@ -519,7 +520,7 @@ pub fn finish(edit state: State, counter: Str, number: Int, now: Moment) {
   call = ticket.current_call() else panic("a ticket that's at a counter has been called")
   var errand = state.errand(ticket.errand)
   errand.learn(now - call.at)
-  state.errands.put(ticket.errand, errand)
+  state.put_errand(ticket.errand, errand, now)
   state.tickets.put(number, Ticket { ..ticket, status: :closed(:served) })
 }
 

@@ -19,11 +19,22 @@ proof fn same_holders(a: State, b: State, errands: Map<Text, ErrandIndex>, now: 
   same_numbers(a, b)
 }
 
+proof fn same_counters(a: State, b: State, now: Moment) {
+  require is_same_queue(a, b)
+  claim if a.working_counters(now) returns x and b.working_counters(now) returns y { x == y }
+
+  if a.working_counters(now) returns x and b.working_counters(now) returns y {
+    same_members_sorted(x, y, (m, n) => m < n)
+  }
+}
+
 proof fn same_desks(a: State, b: State, errands: Map<Text, ErrandIndex>, now: Moment) {
   require is_same_queue(a, b)
-  claim if open_desks(a, errands, now) returns x and open_desks(b, errands, now) returns y {
+  claim if working_desks(a, errands, now) returns x and working_desks(b, errands, now) returns y {
     x == y
   }
+
+  same_counters(a, b, now)
 }
 
 pub proof fn same_floor(a: State, b: State, now: Moment, until: Moment) {
