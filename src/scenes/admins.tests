@@ -1,0 +1,83 @@
+import json
+import server/members
+import server/saved_state
+import server/scenarios { Reply, TestClient, anonymous, move_clock, run_command, start }
+import ./steps { add_account, hire, log_in, open, offer, refusal }
+import ../main
+import ../state { database }
+
+with scenarios
+
+fn admin_settings(name: Str) -> List<Text> {
+  ["ADMIN_NAME={name}", "ADMIN_PASSWORD={name} password"]
+}
+
+// Adds an admin as earlier releases did, which gave them all the same rank.
+fn earlier_release(_program: Str) -> u8 {
+  {
+    with saved_state.Store = database.open_in("data") {
+      members.add_admin_from_env("ADMIN_NAME", "ADMIN_PASSWORD", database, role: 3)
+    }
+  } catch _ {
+    return 1
+  }
+
+  0
+}
+
+// The server isn't yet started, and its data has these admins from an earlier release. The clock is
+// set back after each, so that it can't tell who came first.
+fn with_saved_admins(names: [Text], scene: fn()) {
+  scenarios.run(main.main, autostart: false, other_programs: earlier_release, () => {
+    for name in names {
+      arguments = "ADMIN_NAME={name} ADMIN_PASSWORD='{name} password'"
+      expect run_command(arguments, program: "earlier").exit_code == 0
+      move_clock(-1h)
+    }
+
+    scene()
+  })
+}
+
+fn try_login(name: Str, password: Str) -> Reply {
+  anonymous().post("/login", json.object().put("name", name).put("password", password).finish())
+}
+
+fn id_of(name: Str) -> Text { try_login(name, "{name} password").text_at("id") }
+fn remove(by: TestClient, id: Str) -> Reply { by.delete("/accounts/{id}") }
+
+test "a new admin can remove the old one for good, and nobody else can remove either" {
+  saved: List<Text> = each([], ["olga"], ["olga", "nina"])
+  with_saved_admins(saved, () => {
+    start(admin_settings("olga"))
+    earlier = log_in("olga")
+    manager = hire(earlier, "mona", "manager")
+    _ = offer(earlier, "stamp", 2)
+    expect open(earlier, "1", ["stamp"]).status() == 200
+
+    start(admin_settings("nina"))
+    later = log_in("nina")
+    (olga, nina) = (id_of("olga"), id_of("nina"))
+    expect refusal(remove(earlier, nina)) == "403 outranked"
+    for id in [olga, nina] { expect refusal(remove(manager, id)) == "403 outranked" }
+    for admin in [earlier, later] {
+      expect refusal(add_account(admin, "third", "admin")) == "403 outranked"
+    }
+
+    listed = later.get("/accounts")
+    roles = [0, 1, 2].map(i => listed.text_at("accounts.{i}.role"))
+    expect roles.sorted() == ["admin", "admin", "manager"]
+
+    expect remove(later, olga).status() == 204
+    expect later.get("/counters").int_at("counters.size") == 0
+    for is_restarted in [false, true] {
+      if is_restarted { start(admin_settings("olga")) }
+      expect earlier.get("/accounts").status() == 401
+      expect try_login("olga", "olga password").status() == 401
+    }
+
+    start(["ADMIN_NAME=nina", "ADMIN_PASSWORD=another password"])
+    expect try_login("nina", "another password").status() == 401
+    expect try_login("nina", "nina password").text_at("role") == "admin"
+  })
+}
