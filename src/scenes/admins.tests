@@ -81,3 +81,64 @@ test "a new admin can remove the old one for good, and nobody else can remove ei
     expect try_login("nina", "nina password").text_at("role") == "admin"
   })
 }
+
+type Name = ada | bea | cy | di
+type SavedCount = Int where 0 <= it <= 3
+type Step = start_as(Name) | remove(by: Name, whom: Name)
+type Steps = List<Step> where it.size <= 6
+
+data Admin { name: Name, id: Text, client: TestClient }
+
+fn Admin.new(name: Name) -> Admin {
+  Admin { name, id: id_of(name.name), client: log_in(name.name) }
+}
+
+// `admins` has those who are left, in the order that they were added.
+fn check_nobody_oversteps(admins: [Admin], manager: TestClient) {
+  listed = manager.get("/accounts")
+  roles = List.filled_by(listed.int_at("accounts.size"), i => listed.text_at("accounts.{i}.role"))
+  expect roles.count(role => role == "admin") == admins.size
+  for i, admin in admins {
+    expect refusal(add_account(admin.client, "extra", "admin")) == "403 outranked"
+    expect refusal(remove(manager, admin.id)) == "403 outranked"
+    for earlier in admins[..i + 1] {
+      expect refusal(remove(earlier.client, admin.id)) == "403 outranked"
+    }
+  }
+}
+
+test "an admin can be removed by any later admin, and by nobody else" (
+  saved_count: SavedCount,
+  steps: Steps,
+) {
+  set_time_limit(2m)
+  var used = copy Name.all[..saved_count]
+  with_saved_admins(used.map<Text>(each => each.name), () => {
+    start(admin_settings("ada"))
+    used.push_unique(:ada)
+    var admins = used.map(name => Admin(name))
+    manager = hire(admins[0].client, "mona", "manager")
+    for step in steps {
+      match step {
+        :start_as(name) => {
+          start(admin_settings(name.name))
+          if not used.has(name) { admins.push(Admin(name)) }
+          used.push_unique(name)
+        }
+        :remove(by, whom) => {
+          later = admins.find_where(each => each.name == by) else continue
+          earlier = admins[..later].find_where(each => each.name == whom) else continue
+          expect remove(admins[later].client, admins[earlier].id).status() == 204
+          expect admins.remove(earlier).client.get("/accounts").status() == 401
+        }
+      }
+
+      check_nobody_oversteps(admins, manager)
+    }
+
+    // Each of those who are left can remove the one before.
+    for i in 1..admins.size {
+      expect remove(admins[i].client, admins[i - 1].id).status() == 204
+    }
+  })
+}
