@@ -1,7 +1,9 @@
 # Notes
 
 ## Open questions
-None.
+- Should one of two admins who were both added before admins could be removed be able to remove the
+  other? For now neither can, and one who is added by a new `ADMIN_NAME` can remove both. Only the
+  clock shows which came first, so a guess could break rule 16.
 
 ## Rules that must always hold
 1. Nobody who walked in after me for the same errand gets their first call before I get mine.
@@ -23,6 +25,7 @@ None.
 13. The end of a day takes away nobody's second call, and nothing that belongs to the new day.
 14. A refused recall changes nothing, and I'm still owed any call that I was owed.
 15. Neither my wait nor my appointment relies on a stalled counter.
+16. No admin can be removed by a manager, or by an admin who was there before them.
 
 Until a manager sets the hours, we never close and no day ends.
 
@@ -87,6 +90,8 @@ Until a manager sets the hours, we never close and no day ends.
 - An errand can't be withdrawn while a counter, an open ticket or a booking that can still be used
   has it. Withdrawing it deletes its lapsed bookings, and leaves its tickets in the reports.
 - A forgotten password can't be reset. Someone of a higher role removes the account and adds it again.
+  An admin is replaced under a new name.
+- No admin can remove themselves, so the latest always stays.
 
 ### Hours, and the end of the day
 - We're open from `open` until just before `close`. Each is the first moment of that day when the

@@ -38,6 +38,20 @@ The `ADMIN_` settings add the first account. In another shell:
     api POST /counters/1/finish '{"ticket":1}'
     api GET /reports/waits
 
+### Replacing an admin
+
+Each `ADMIN_NAME` is used only once. Starting with a name that's been used changes nothing, even with
+a new `ADMIN_PASSWORD`, and doesn't bring back an admin who was removed. So if an admin has left, or
+their password is lost or leaked:
+
+1. Start the service with a new `ADMIN_NAME`, which no account has, and an `ADMIN_PASSWORD` for it.
+2. Log in as that admin, and find the old one's `id` with `GET /accounts`.
+3. Remove them with `DELETE /accounts/:id`. Their tokens and password stop working. Accounts that
+   they added stay, so look through those too.
+
+An admin can remove any admin who was there before them, and never a later one. But admins who were
+added by a release that couldn't remove any are equals, so it takes a new name to remove one of them.
+
 ## Routes
 
 The roles are `kiosk`, `clerk`, `manager` and `admin`, and each includes the ones before it.
@@ -66,7 +80,7 @@ Customers have no accounts. A ticket's `id` is their secret, which the kiosk can
 | manager | `POST /queue/clear` | Turns away those not yet called, as at closing time |
 | manager | `GET /reports/waits` | Estimated against actual waits: overall, by kind and by errand |
 | manager | `GET /reports/tickets` | The same for each ticket |
-| manager | `GET /accounts`, `POST /accounts`, `DELETE /accounts/:id` | The second takes `{name, password, role}`. Only lower roles can be added or removed |
+| manager | `GET /accounts`, `POST /accounts`, `DELETE /accounts/:id` | The second takes `{name, password, role}`. Only lower roles can be added. Those and earlier admins can be removed |
 
 A recall that can't be made gets 409, with the first of these codes that fits:
 
@@ -198,6 +212,7 @@ time, when they're handed out as NOTES.md says (src/plan.stet).
 - Opening and closing times, which are compared with the clocks around each kind of change that the
   zones have in 2027. Also which refusal is given, that it changes nothing, which bookings are
   counted and marked as outside the hours, and that a day still ends after a crash or a fast clock.
+- Who can remove an admin, on generated sequences of starts and removals, and on older data.
 - Service times, actual waits and the reports, booking, finishing, clearing the queue, withdrawing an
   errand, who may use each route, clerks calling and recalling at the same time, and that a ticket
   outlasts a crash or a power loss.

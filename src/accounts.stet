@@ -22,11 +22,18 @@ pub fn add_routes(edit router: http.Router<Text>) {
   })
 }
 
+// Adds the admin that the settings name, if they're new. An account can only be removed from a
+// higher rank, so theirs is above everyone's. Call it before serving.
+pub fn add_admin() {
+  highest = database.members().list().items.map(member => member.role).max() else 0
+  rank = max(highest + 1, Role.admin.rank)
+  members.add_admin_from_env("ADMIN_NAME", "ADMIN_PASSWORD", database, role: rank)
+}
+
 data AccountView is Json { id: Text, name: Text, role: Role }
 
 fn view(member: Member) -> AccountView {
-  role = Role.all.first_where(each => each.rank == member.role) else panic("every rank has a role")
-  AccountView { id: member.id, name: member.name, role }
+  AccountView { id: member.id, name: member.name, role: Role.at_rank(member.role) }
 }
 
 // server/members limits the rate of logins itself.
@@ -53,7 +60,7 @@ data NewAccount is Json { name: Text, password: Text, role: Role }
 
 fn add(manager: Manager, request: Request, new: NewAccount) -> Response {
   // Otherwise a manager could keep a second account, which outlives their own.
-  if new.role.rank >= manager.role {
+  if new.role.rank >= Role.at_rank(manager.role).rank {
     fail error.forbidden("You can only add a role below your own.", code: "outranked")
   }
 

@@ -11,6 +11,11 @@ pub table Role | rank: Int {
   admin        | 3
 }
 
+// Ranks above an admin's are those of later admins.
+pub fn Role.at_rank(rank: Int) -> Role {
+  Role.all.last_where(each => each.rank <= rank) else panic("no rank is below a kiosk's")
+}
+
 // A handler that takes one of these first refuses every lower role.
 pub type Kiosk = http.SignedIn<Text>
 pub type Clerk = verbs.HasRole<Text, 1>

@@ -26,7 +26,7 @@ fn earlier_release(_program: Str) -> u8 {
 }
 
 // The server isn't yet started, and its data has these admins from an earlier release. The clock is
-// set back after each, so that it can't tell who came first.
+// set back after each, which puts their ids out of order.
 fn with_saved_admins(names: [Text], scene: fn()) {
   scenarios.run(main.main, autostart: false, other_programs: earlier_release, () => {
     for name in names {
@@ -47,7 +47,7 @@ fn id_of(name: Str) -> Text { try_login(name, "{name} password").text_at("id") }
 fn remove(by: TestClient, id: Str) -> Reply { by.delete("/accounts/{id}") }
 
 test "a new admin can remove the old one for good, and nobody else can remove either" {
-  saved: List<Text> = each([], ["olga"], ["olga", "nina"])
+  saved: List<Text> = each([], ["olga"])
   with_saved_admins(saved, () => {
     start(admin_settings("olga"))
     earlier = log_in("olga")
@@ -82,6 +82,18 @@ test "a new admin can remove the old one for good, and nobody else can remove ei
   })
 }
 
+test "two admins from an earlier release can't remove each other, but a new one can remove both" {
+  with_saved_admins(["olga", "nina"], () => {
+    start(admin_settings("nina"))
+    (olga, nina) = (id_of("olga"), id_of("nina"))
+    expect refusal(remove(log_in("olga"), nina)) == "403 outranked"
+    expect refusal(remove(log_in("nina"), olga)) == "403 outranked"
+
+    start(admin_settings("thea"))
+    for id in [olga, nina] { expect remove(log_in("thea"), id).status() == 204 }
+  })
+}
+
 type Name = ada | bea | cy | di
 type SavedCount = Int where 0 <= it <= 3
 type Step = start_as(Name) | remove(by: Name, whom: Name)
@@ -107,12 +119,13 @@ fn check_nobody_oversteps(admins: [Admin], manager: TestClient) {
   }
 }
 
-test "an admin can be removed by any later admin, and by nobody else" (
+test "an admin can be removed by any who is added later, and by nobody else" (
   saved_count: SavedCount,
   steps: Steps,
 ) {
   set_time_limit(2m)
-  var used = copy Name.all[..saved_count]
+  saved = Name.all[..saved_count]
+  var used = copy saved
   with_saved_admins(used.map<Text>(each => each.name), () => {
     start(admin_settings("ada"))
     used.push_unique(:ada)
@@ -128,7 +141,9 @@ test "an admin can be removed by any later admin, and by nobody else" (
         :remove(by, whom) => {
           later = admins.find_where(each => each.name == by) else continue
           earlier = admins[..later].find_where(each => each.name == whom) else continue
-          expect remove(admins[later].client, admins[earlier].id).status() == 204
+          status = remove(admins[later].client, admins[earlier].id).status()
+          expect status == if saved.has(by) { 403 } else { 204 }
+          if saved.has(by) { continue }
           expect admins.remove(earlier).client.get("/accounts").status() == 401
         }
       }
@@ -136,9 +151,10 @@ test "an admin can be removed by any later admin, and by nobody else" (
       check_nobody_oversteps(admins, manager)
     }
 
-    // Each of those who are left can remove the one before.
+    // Each of those who are left can remove the one before, unless an earlier release added both.
     for i in 1..admins.size {
-      expect remove(admins[i].client, admins[i - 1].id).status() == 204
+      status = remove(admins[i].client, admins[i - 1].id).status()
+      expect status == if saved.has(admins[i].name) { 403 } else { 204 }
     }
   })
 }
