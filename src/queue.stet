@@ -448,8 +448,12 @@ pub fn recall(edit state: State, counter: Str, number: Int, now: Moment) {
   claim if succeeds {
     turns.is_recallable(old state, number, counter)
       and (old state).tickets.row(number) is some(was)
-      and state.tickets.row(number)
-        == Ticket { ..was, status: :second_call(Call { counter, at: now }) }
+      and was.status is :missed_once(missed_at)
+      and state.tickets.row(number) == Ticket {
+        ..was,
+        status: :second_call(Call { counter, at: now }),
+        first_missed_at: min(missed_at, now),
+      }
       and state.tickets.differs_only_at(old state.tickets, number)
       and identical(state, State { ..old state, tickets: state.tickets })
   }

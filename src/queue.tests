@@ -6,6 +6,7 @@ import time
 import ./errand { Errand }
 import ./hours { Hours, Shift, Week }
 import ./state { hours_key }
+import ./ticket { Status }
 
 table Job | minutes: Int {
   short   | 2
@@ -32,7 +33,7 @@ type Step =
   | pass_an_hour
 
 data Booking { id: Text, job: Job, at: Moment }
-data Person { number: Int, job: Job, at: Moment?, calls: Int = 0, back_at: Moment? = none }
+data Person { number: Int, job: Job, at: Moment?, calls: Int = 0, missed_at: Moment? = none }
 data Serving { person: Person, until: Moment, is_forgotten: Bool = false }
 
 // A service takes just its job's minutes, unless its clerk forgets to report it. The expected times
@@ -47,6 +48,9 @@ data Day {
   serving: Map<Window, Serving> = Map(),
   held_until: Map<Window, Moment> = Map(),
 }
+
+// When they can have their second call, if they've missed their first.
+fn Person.back_at(self) -> Moment? { @missed_at.map(missed_at => @at else (missed_at + 2m)) }
 
 // Begins with two counters that share an errand, so that a few steps reach the hard cases.
 fn Day.new() -> Day {
@@ -101,17 +105,29 @@ fn Day.take_step(edit self, step: Step) {
       _ = @open.swap_remove(window)
     }
     :call(window) => { _ = @call(window) }
-    :miss(window) => if @serving.swap_remove(window) is some(Serving { person, .. }) {
-      miss(edit @state, window.name, person.number, @now)
-      back_at = person.at else (@now + 2m)
-      if person.calls == 1 { @line.push(Person { ..person, back_at }) }
-      expect @state.ticket(person.number).is_in_line() == (person.calls == 1)
-    }
+    :miss(window) => @miss(window)
     :recall(window, pick) => if pick < @line.size { @recall(window, @line[@line.size - 1 - pick]) }
     :forget(window) => if edit @serving.get(window) is some(serving) { serving.is_forgotten = true }
     :pass(minutes) => for _ in 0..minutes { @tick() }
     :pass_an_hour => for _ in 0..60 { @tick() }
   }
+}
+
+// Has a counter report a miss if it has someone, and checks the answer.
+fn Day.miss(edit self, window: Window) {
+  person = (@serving.get(window) else return).person
+  is_too_soon = person.missed_at is some(at) and @now < at + 2m
+  before = copy @state.ticket(person.number)
+  miss(edit @state, window.name, person.number, @now) catch e {
+    expect is_too_soon and e.status == 409 and e.code == "too_soon"
+    expect @state.ticket(person.number) == before
+    return
+  }
+
+  expect not is_too_soon
+  _ = @serving.swap_remove(window)
+  if person.calls == 1 { @line.push(Person { ..person, missed_at: @now }) }
+  expect @state.ticket(person.number).is_in_line() == (person.calls == 1)
 }
 
 fn Day.arrive(edit self, booking: Booking) {
@@ -163,7 +179,7 @@ fn Day.appointments_during(self, job: Job) -> List<(Job, Moment)> {
 fn Day.call(edit self, window: Window) -> Person? {
   jobs = try @open.get(window)
   if @serving.has(window) { return none }
-  callable = @line.filter(each => jobs.has(each.job) and (each.back_at else @now) <= @now)
+  callable = @line.filter(each => jobs.has(each.job) and (each.back_at() else @now) <= @now)
   due = callable.filter(each => each.at is some(at) and at <= @now)
 
   next = call_next(edit @state, window.name, @now)
@@ -205,8 +221,9 @@ fn Day.recall(edit self, window: Window, person: Person) {
   }
 
   expect refusal is none
+  status = Status.second_call(Call { counter: window.name, at: @now })
   expect @state.ticket(person.number)
-    == Ticket { ..before, status: :second_call(Call { counter: window.name, at: @now }) }
+    == Ticket { ..before, status, first_missed_at: person.missed_at }
   @begin_serving(window, person)
 }
 
@@ -405,9 +422,11 @@ test "if nobody answers from now on, everyone in line gets a second call, and no
   var owed = Map.of(day.line, each => (each.number, 2 - each.calls))
   for _ in 0..120 {
     for window in Window.all {
+      if day.serving.get(window)?.is_forgotten == true { day.miss(window) }
       while day.call(window) is some(person) {
         owed[person.number] -= 1
-        day.take_step(:miss(window))
+        day.take_step(:forget(window))  // If the miss is too soon, the clerk tries each minute.
+        day.miss(window)
       }
     }
 
@@ -438,7 +457,7 @@ test "a held counter is expected to call someone who comes back once it's no lon
 fn Day.is_resting(self, window: Window) -> Bool {
   theirs = @line.filter(each => @open[window].has(each.job))
   @now < (@held_until.get(window) else @now)
-    and not theirs.any(each => each.back_at == @now or (each.at is some(at) and at <= @now))
+    and not theirs.any(each => each.back_at() == @now or (each.at is some(at) and at <= @now))
 }
 
 fn check_forecast(take before: Day) {

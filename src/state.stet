@@ -274,7 +274,8 @@ pub State is saved_state.Stored {
     kept_left_by_holder = tx.keeps_rule("no account gives up a customer's ticket", left_by_holder)
     proved require kept_left_by_holder
 
-    // Apart from its status, a ticket only ever gains its wait, at the first call.
+    // Apart from its status, a ticket only ever gains its wait, at the first call, and the time of
+    // its first miss, at the second.
     as_issued = tickets.all_changes(before.tickets, (_, was, is_now) => {
       (some(earlier), some(later)) = (was, is_now) else return true
       waited_seconds = if earlier.status is :waiting {
@@ -283,11 +284,26 @@ pub State is saved_state.Stored {
         earlier.waited_seconds
       }
 
-      later == Ticket { ..earlier, status: later.status, waited_seconds }
+      first_missed_at = match (earlier.status, later.status) {
+        (:missed_once(at), :second_call(call)) => some(min(at, call.at))
+        else => earlier.first_missed_at
+      }
+
+      later == Ticket { ..earlier, status: later.status, waited_seconds, first_missed_at }
     })
 
     kept_as_issued = tx.keeps_rule("a ticket's estimate and wait are never rewritten", as_issued)
     proved require kept_as_issued
+
+    // After the clock is set back by more than that, there's no telling how long they've had.
+    had_time = tickets.all_changes(before.tickets, (_, _, is_now) => {
+      some(Ticket { status: :closed(:no_show), first_missed_at: some(at), .. }) = is_now
+        else return true
+      tx.now >= at + 2m or tx.now < at - 2m
+    })
+
+    kept_had_time = tx.keeps_rule("a no-show has had two minutes since their first miss", had_time)
+    proved require kept_had_time
 
     guard_calls(before, after, edit tx)
     guard_hours(before, after, edit tx)

@@ -26,7 +26,10 @@ fn is_allowed(before: State, user_id: Str, make_edit: fn(edit State)) -> Bool {
 
 fn may_set(before: State, number: Int, status: Status) -> Bool {
   is_allowed(before, "ann", state => {
-    expect state.tickets.update(number, each => { each.status = status })
+    expect state.tickets.update(number, each => {
+      if each.status is :missed_once(at) and status is :second_call(_) { each.first_missed_at = at }
+      each.status = status
+    })
   })
 }
 
@@ -49,6 +52,24 @@ test "a ticket isn't closed after one miss, or called a third time" {
   expect not may_set(center([walk_in("a", status: :missed_once(start))]), 1, :closed(:no_show))
   expect not may_set(center([walk_in("a", status: :second_call(at_1))]), 1, :missed_once(start))
   expect not may_set(center([walk_in("a", status: :closed(:no_show))]), 1, :waiting)
+}
+
+test "a no-show has had two minutes since their first miss, unless the clock is set back further" {
+  (ago, may_close) = each((2m, true), (2m - 1ms, false), (-2m, false), (-2m - 1ms, true))
+  called = Ticket { ..walk_in("a", status: :second_call(at_1)), first_missed_at: start - ago }
+  expect may_set(center([called]), 1, :closed(:no_show)) == may_close
+  expect may_set(center([called]), 1, :closed(:served))
+}
+
+test "a second call saves the time of the first miss, which then stays" {
+  saved = each(none, some(start - 1m), some(start - 2m))
+  called = Ticket { ..walk_in("a", status: :second_call(at_1)), first_missed_at: saved }
+  missed = center([walk_in("a", status: :missed_once(start - 1m))])
+  expect is_allowed(missed, "ann", state => state.tickets.put(1, called)) == (saved == start - 1m)
+
+  closed = walk_in("a", status: :closed(:no_show))
+  expect is_allowed(center([called]), "ann", state => state.tickets.put(1, closed))
+    == (saved is none)
 }
 
 test "no account gives up a customer's ticket" {

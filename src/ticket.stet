@@ -13,7 +13,8 @@ pub type Status =
 // Staff and the board know a ticket by its number, which is its key. `id` is the holder's secret.
 // `appointment` is the time that was booked, and none for a walk-in. `estimated_seconds` is the
 // wait that they were told at the kiosk, and `waited_seconds` is how long their first call really
-// took.
+// took. `first_missed_at` is saved by their second call, so it's none if that was made before such
+// times were saved.
 pub data Ticket {
   id: Text,
   errand: Text,
@@ -22,6 +23,7 @@ pub data Ticket {
   status: Status = :waiting,
   estimated_seconds: Int? = none,
   waited_seconds: Int? = none,
+  first_missed_at: Moment? = none,
 }
 
 // Every step that a saved ticket may take. state.stet holds each change to this.
@@ -46,11 +48,13 @@ pub fn Ticket.current_call(self) -> Call? {
 pub fn Ticket.call(edit self, take call: Call) {
   require @is_in_line()
 
-  if @status is :waiting {
-    @waited_seconds = max(call.at - @issued_at, 0s).seconds()  // The clock may have been set back.
-    @status = :first_call(call)
-  } else {
+  // Either way, the clock may have been set back.
+  if @status is :missed_once(missed_at) {
+    @first_missed_at = min(missed_at, call.at)
     @status = :second_call(call)
+  } else {
+    @waited_seconds = max(call.at - @issued_at, 0s).seconds()
+    @status = :first_call(call)
   }
 }
 
