@@ -4,6 +4,9 @@
 - Should one of two admins who were both added before admins could be removed be able to remove the
   other? For now neither can, and one who is added by a new `ADMIN_NAME` can remove both. Only the
   clock shows which came first, so a guess could break rule 16.
+- Should rule 17 or the clerk's four minutes give way when the clock is set back during a second call,
+  to over two minutes before the first miss? Nothing then shows how long the holder has had, and a
+  refusal saves nothing to count from. For now the miss is accepted.
 
 ## Rules that must always hold
 1. Nobody who walked in after me for the same errand gets their first call before I get mine.
@@ -26,6 +29,7 @@
 14. A refused recall changes nothing, and I'm still owed any call that I was owed.
 15. Neither my wait nor my appointment relies on a stalled counter.
 16. No admin can be removed by a manager, or by an admin who was there before them.
+17. I'm never a no-show until two minutes after my first miss.
 
 Until a manager sets the hours, we never close and no day ends.
 
@@ -43,6 +47,9 @@ Until a manager sets the hours, we never close and no day ends.
   and 5 hold for it as for any call. So it's refused while a due appointment that the counter handles
   is in line, even if another counter is free, and when an appointment needs the counter before the
   walk-in would be done (exactly then is in time).
+- If the clock is set back between a first miss and the second call, to before that miss, rule 17's
+  two minutes run from the call. A ticket whose second call was saved before there was such a rule
+  is exempt from it.
 - A booking isn't refused because others are at the same time, since nobody knows yet which counters
   will be open. Those who are due together are called in the order that they checked in.
 - Someone who checks in early is called early by a counter that has no walk-in to take, if it's

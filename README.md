@@ -9,7 +9,8 @@ Failing that, it calls someone who is early for their appointment, if it's being
 they'll be done before anyone else's needs it. NOTES.md has the finer rules.
 
 A walk-in who misses their call gets a second after two minutes. If they turn up sooner, a clerk can
-recall them.
+recall them. However soon a second call comes, nobody is a no-show until two minutes after their
+first miss.
 
 A counter is *stalled* once its service has run more than an hour past the errand's expected time.
 Until its finish or miss is reported, it doesn't count as open for estimates and places, for the
@@ -74,7 +75,7 @@ Customers have no accounts. A ticket's `id` is their secret, which the kiosk can
 | clerk | `GET /counters`, `DELETE /counters/:counter` | The list says whether each is `stalled` |
 | clerk | `POST /counters/:counter/call` | Gives the `ticket` that's called, or null. `held_until` is set if people are waiting, but the counter is kept for an appointment |
 | clerk | `POST /counters/:counter/recall` | `{ticket}`, which is its number. Gives a walk-in who is `missed_once` their second call now, even if other walk-ins are in line. Answers as a call does, or is refused as below |
-| clerk | `POST /counters/:counter/finish`, `…/miss` | `{ticket}`, which is its number |
+| clerk | `POST /counters/:counter/finish`, `…/miss` | `{ticket}`, which is its number. If nothing else refuses it, a second miss within two minutes of the first gets 409 `too_soon`, which says how long is left and changes nothing |
 | manager | `PUT /errands/:errand`, `DELETE /errands/:errand` | The first takes `{name, minutes}` |
 | manager | `PUT /hours` | `{zone, week, dates}`, as below. Answers as the `GET` does, and counts those bookings in `bookings_outside` |
 | manager | `POST /queue/clear` | Turns away those not yet called, as at closing time |
@@ -112,6 +113,8 @@ week, with null for closed. Times run from 00:00 to 23:59.
   check-ins at 2,000. Tickets and past bookings, with their names, are kept for good, in memory as
   well as on disk.
 - A service can run an hour over before its counter is stalled.
+- A second miss is accepted from two minutes after the first. If the clock is set back, the clerk
+  waits four minutes at most.
 
 ## What's proved, and what isn't
 
@@ -131,6 +134,9 @@ These limits apply to all the proofs:
 - A call is to an open counter that handles the errand, and a counter doesn't close on a customer.
 - After a first missed call, a ticket can only be called again or given up. It's a no-show only after
   its second call, and never gets a third.
+- It isn't a no-show until two minutes after its first miss, by the clock. That leaves out a ticket
+  that an earlier release saved on its second call, and a clock that's set back to over two minutes
+  before the miss. If the clock shows the second call before the miss, they run from the call.
 - Being signed in doesn't let anyone give up a ticket. Having its id does, and whoever issued it or
   checked its booking in has seen that.
 - No ticket is removed, no number is used twice, and a saved estimate is never rewritten.
@@ -167,7 +173,7 @@ time, when they're handed out as NOTES.md says (src/plan.stet).
 
 **Proved of a recall** (`queue.recall`):
 - It's only made by a free counter that handles the errand, for a walk-in who is `missed_once`. It's
-  their second call, and changes nothing else, including their saved wait.
+  their second call, and notes when they missed. It changes nothing else, including their saved wait.
 - It isn't made while a due appointment that the counter handles is in line. As with any walk-in's
   call, the other counters have to be able to cover this one's appointments.
 - A free counter's recall of such a walk-in is only refused for a due appointment, or one that needs
@@ -186,6 +192,10 @@ time, when they're handed out as NOTES.md says (src/plan.stet).
 - A new ticket says just what a look-up at its `issued_at` would, including its place and wait. That
   wait is the one that's saved for the reports.
 - It takes a ticket's own id to give it up, and that's enough while it's in line.
+
+**Proved of a miss** (`queue.miss`):
+- It's refused just when the ticket isn't at the counter, or the clock is within two minutes of its
+  first miss. A refusal changes nothing. Its code and message are only tested.
 
 **Proved of the end of a day** (src/day_end.stet):
 - It turns away just the tickets that are waiting for a first call and were issued before its

@@ -5,10 +5,7 @@ import server/store
 import ./appointment { Appointment }
 import ./errand { Errand }
 import ./state { State }
-import ./ticket { Ticket }
-
-// How long a walk-in who missed a call has to come back.
-const time_to_return = 2m
+import ./ticket { return_deadline, Ticket }
 
 // An appointment that's further off than this can't affect a call.
 const longest_service = 4h
@@ -232,10 +229,7 @@ fn numbers_in_line(state: State) -> List<Int> {
 // at once, since no walk-in may go ahead of them.
 fn second_call_from(ticket: Ticket, now: Moment) -> Moment? {
   :missed_once(missed_at) = ticket.status else return none
-  if ticket.appointment is some(at) { return at }
-
-  // After the clock is set back that far, there's no telling how long ago the miss was.
-  if missed_at > now + time_to_return { none } else { missed_at + time_to_return }
+  ticket.appointment else return_deadline(missed_at, now)
 }
 
 // Once a booking's time has come, no counter waits for a holder who hasn't.

@@ -529,7 +529,13 @@ pub fn finish(edit state: State, counter: Str, number: Int, now: Moment) {
 }
 
 pub fn miss(edit state: State, counter: Str, number: Int, now: Moment) {
-  claim fails == ((old state).number_at(counter) != number)
+  // The ticket that's at the counter is only refused within two minutes of its first miss. So
+  // however the clock is set back, that's for four minutes at most.
+  claim fails
+    == ((old state).number_at(counter) != number
+      or ((old state).tickets.row(number)?.first_missed_at is some(at)
+        and at - 2m <= now < at + 2m))
+  claim if fails { identical(state, old state) }
 
   // A first miss puts the ticket back in line, and starts the time that they have to come back.
   claim if succeeds and (old state).tickets.row(number)?.status is some(:first_call(_)) {
@@ -537,6 +543,11 @@ pub fn miss(edit state: State, counter: Str, number: Int, now: Moment) {
   }
 
   var ticket = ticket_at(state, counter, number)
+  if ticket.time_left(now) is some(left) {
+    seconds = left.round_up(1s).seconds()
+    fail error.conflict("They may still come back. Seconds left: {seconds}.", code: "too_soon")
+  }
+
   ticket.miss(now)
   state.tickets.put(number, ticket)
 }

@@ -297,8 +297,8 @@ pub State is saved_state.Stored {
 
     // After the clock is set back by more than that, there's no telling how long they've had.
     had_time = tickets.all_changes(before.tickets, (_, _, is_now) => {
-      some(Ticket { status: :closed(:no_show), first_missed_at: some(at), .. }) = is_now
-        else return true
+      some(Ticket { status: :closed(:no_show), first_missed_at: some(at), .. }) =
+        is_now else return true
       tx.now >= at + 2m or tx.now < at - 2m
     })
 

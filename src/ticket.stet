@@ -1,5 +1,8 @@
 // One customer's ticket, and the steps that it may take.
 
+// How long someone who missed a call has to come back.
+const time_to_return = 2m
+
 pub data Call { counter: Text, at: Moment }
 pub type Outcome = served | no_show | left | turned_away
 
@@ -56,6 +59,20 @@ pub fn Ticket.call(edit self, take call: Call) {
     @waited_seconds = max(call.at - @issued_at, 0s).seconds()
     @status = :first_call(call)
   }
+}
+
+// When someone who missed a call will have had their time to come back. It's none if the clock has
+// been set back so far that there's no telling how long ago the miss was.
+pub fn return_deadline(missed_at: Moment, now: Moment) -> Moment? {
+  if missed_at > now + time_to_return { none } else { missed_at + time_to_return }
+}
+
+// How much longer it is until the holder may be reported as missing their call, if it's too soon.
+pub fn Ticket.time_left(self, now: Moment) -> Duration? {
+  claim if result is some(left) { 0s < left <= 4m }
+
+  deadline = try return_deadline(try @first_missed_at, now)
+  if now < deadline { deadline - now } else { none }
 }
 
 pub fn Ticket.miss(edit self, now: Moment) {

@@ -215,7 +215,13 @@ fn save_missed_calls(folder: Path) {
         rules.no_caller(),
         (state, tx) => queue.call_next(edit state, "0", tx.now),
       )
-      database.change(rules.no_caller(), (state, _) => queue.miss(edit state, "0", number, at))
+      database.change(rules.no_caller(), (state, _) => {
+        if state.ticket(number).status is not :first_call(_) {
+          panic("only a first miss is backdated")
+        }
+
+        queue.miss(edit state, "0", number, at)
+      })
     }
   }
 }

@@ -50,7 +50,9 @@ test "a due appointment's second call also goes ahead of walk-ins" {
     move_clock(1m)
     _ = open(center.ann, "1", ["stamp"])
     expect miss(center.ann, "1", called(center.ann, "1")).int_at("number") == 2
-    expect miss(center.ann, "1", called(center.ann, "1")).text_at("status") == "no_show"
+    expect called(center.ann, "1") == 2
+    move_clock(2m)
+    expect miss(center.ann, "1", 2).text_at("status") == "no_show"
     expect called(center.ann, "1") == 1
   })
 }

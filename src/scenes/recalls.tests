@@ -75,7 +75,7 @@ test "a recall goes ahead of other walk-ins, whose waits then allow for it" {
 test "someone who misses a recall gets no third call" {
   after_a_miss(1, (center, _) => {
     expect_recalled(center.ann, "1", 1)
-    set_clock(at("10:01:30"))
+    set_clock(at("10:02:30"))
     expect miss(center.ann, "1", 1).text_at("status") == "no_show"
     expect_refused(center, "1", 1, "not_missed")
     set_clock(at("10:20"))
@@ -221,6 +221,7 @@ test "a recall outlasts a power loss, and is safe to retry" {
     start([])
     expect status_of(tickets[0]) == "called_again"
 
+    set_clock(at("10:02:30"))
     expect miss(center.ann, "1", 1).text_at("status") == "no_show"
     expect_recalled(ann, "1", 1)  // This is the first reply again.
     expect status_of(tickets[0]) == "no_show"

@@ -20,10 +20,11 @@ fn after_a_miss(scene: fn(Center, Reply)) {
   })
 }
 
-fn expect_too_soon(center: Center, time_left: Str) {
+fn expect_too_soon(center: Center, seconds: Int) {
   before = center.manager.get("/counters").body
   reply = miss(center.ann, "1", 1)
-  expect refusal(reply) == "409 too_soon" and reply.text_at("message").contains(" {time_left}.")
+  expect refusal(reply) == "409 too_soon"
+    and reply.text_at("message").ends_with("Seconds left: {seconds}.")
   expect center.manager.get("/counters").body == before
 }
 
@@ -39,12 +40,12 @@ test "an appointment isn't a no-show until two minutes after its first miss" {
     expect again.int_at("ticket.number") == 1 and again.text_at("ticket.status") == "called_again"
 
     set_clock(at("10:00:20"))
-    expect_too_soon(center, "110 seconds")
+    expect_too_soon(center, 110)
     start([])
     set_clock(at("10:02:09"))
-    expect_too_soon(center, "1 second")
+    expect_too_soon(center, 1)
     set_clock(at("10:02:10") - 1ms)
-    expect_too_soon(center, "1 second")
+    expect_too_soon(center, 1)
 
     set_clock(at("10:02:10"))
     expect miss(center.ann, "1", 1).text_at("status") == "no_show"
@@ -57,7 +58,7 @@ test "a recall doesn't use up a walk-in's two minutes, and they can still be ser
     set_clock(at("10:01"))
     expect recall(center.ann, "1", 1).status() == 200
     set_clock(at("10:01:30"))
-    expect_too_soon(center, "60 seconds")
+    expect_too_soon(center, 60)
     expect refusal(miss(center.ann, "1", 99)) == "409 not_at_counter"
     expect refusal(miss(center.bo, "1", 1)) == "403 not_your_counter"
     expect refusal(miss(center.manager, "1", 1)) == "409 too_soon"
@@ -87,7 +88,7 @@ test "a clock that's set back during a second call doesn't keep the clerk for ov
   after_a_miss((center, _) => {
     expect recall(center.ann, "1", 1).status() == 200
     move_clock(-back)
-    if waits > 0s { expect_too_soon(center, "{waits.seconds()} seconds") }
+    if waits > 0s { expect_too_soon(center, waits.seconds()) }
     move_clock(waits)
     expect miss(center.ann, "1", 1).text_at("status") == "no_show"
   })
@@ -98,7 +99,7 @@ test "one that's set back before the second call leaves two minutes from that ca
   after_a_miss((center, _) => {
     move_clock(-back)
     expect recall(center.ann, "1", 1).status() == 200
-    expect_too_soon(center, "120 seconds")
+    expect_too_soon(center, 120)
     move_clock(2m)
     expect miss(center.ann, "1", 1).text_at("status") == "no_show"
   })
