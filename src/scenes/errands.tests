@@ -1,5 +1,8 @@
 import server/scenarios { anonymous, move_clock }
-import ./steps { called, log_in, miss, offer, open, serve, take_ticket, with_center, with_server }
+import ./steps {
+  called, log_in, march, miss, offer, open, serve, set_clock, take_ticket, with_center,
+  with_counter_at, with_hours, with_server,
+}
 
 with scenarios
 
@@ -41,5 +44,28 @@ test "an errand's time is learned from services, and not from missed calls" {
     expect expected_for_passport() == 420
     expect offer(center.manager, "passport", 10).int_at("expected_seconds") == 420
     expect offer(center.manager, "passport", 15).int_at("expected_seconds") == 900
+  })
+}
+
+test "one late finish doesn't make the kiosk refuse people" {
+  with_hours(center => {
+    set_clock(march(1, "09:00"))
+    _ = take_ticket(center.kiosk, "passport")
+    expect serve(center.ann, "1", 3h) == 1
+    expect expected_for_passport() == 1200
+
+    tickets = List.filled_by(5, _ => take_ticket(center.kiosk, "passport"))
+    expect tickets.map(each => each.int_at("estimated_wait_seconds")) == [0, 1200, 2400, 3600, 4800]
+  })
+}
+
+test "an errand that really takes much longer than its guess is still learned" {
+  with_counter_at(march(2, "10:00"), center => {
+    _ = open(center.ann, "1", ["passport", "stamp"])
+    for seconds in [240, 360, 480] {
+      _ = take_ticket(center.kiosk, "stamp")
+      _ = serve(center.ann, "1", 10m)
+      expect anonymous().get("/errands").int_at("errands.1.expected_seconds") == seconds
+    }
   })
 }
