@@ -17,6 +17,16 @@ pub fn Errand.new(take name: Label, minutes: Minutes) -> Errand {
 
 // A time that no service could take is a slip, such as a counter left overnight, and is ignored.
 pub fn Errand.learn(edit self, took: Duration) {
+  // A service is added as what it took, up to three times the larger of the guess and the expected
+  // time. Only the oldest time is ever lost, and none is rewritten.
+  spec most = 3 * max((old @minutes) * 60, (old self).expected_seconds())
+  claim @recent
+    == if 1 <= took.seconds() <= 4 * 60 * 60 {
+      (old @recent).last_items(11) + [min(took.seconds(), most)]
+    } else {
+      old @recent
+    }
+
   seconds = ServiceSeconds.of(took.seconds()) else return
   @recent = @recent.last_items(remembered - 1) + [seconds]
 }
