@@ -62,7 +62,8 @@ Until a manager sets the hours, we never close and no day ends.
   counted in.
 - An errand's expected time is the mean of its last 12 services, from call to finish, without the
   shortest and longest quarter. The manager's `minutes` counts as the first, and changing it forgets
-  the rest. A service of under a second or over four hours is ignored.
+  the rest. A service of under a second or over four hours is ignored. Any other is saved as at most
+  the three times that README.md gives, and a time that's been saved is never cut down afterward.
 - An appointment needs a counter if no other is expected to be free for it on time. That's found by
   handing appointments out in order of time, to the counters with the fewest errands first, and not
   by trying every arrangement. A service that has run over is expected to end in a minute, until its

@@ -115,6 +115,8 @@ week, with null for closed. Times run from 00:00 to 23:59.
 - A service can run an hour over before its counter is stalled.
 - A second miss is accepted from two minutes after the first. If the clock is set back, the clerk
   waits four minutes at most.
+- A service counts as at most three times the larger of its errand's `minutes` and the time that was
+  expected just before its finish.
 
 ## What's proved, and what isn't
 
@@ -196,6 +198,10 @@ time, when they're handed out as NOTES.md says (src/plan.stet).
 **Proved of a miss** (`queue.miss`):
 - It's refused just when the ticket isn't at the counter, or the clock is within two minutes of its
   first miss. A refusal changes nothing. Its code and message are only tested.
+
+**Proved of an errand's times** (`Errand.learn`):
+- A service is added as what it took, up to the limit of three times, unless it took under a second
+  or over four hours. No earlier time is rewritten. Working out the expected time is only tested.
 
 **Proved of the end of a day** (src/day_end.stet):
 - It turns away just the tickets that are waiting for a first call and were issued before its

@@ -6,6 +6,9 @@ pub type ServiceSeconds = Int where 1 <= it <= 240 * 60
 
 const remembered = 12
 
+// A finish may be reported late, so a service only counts as this many times its usual length.
+const max_stretch = 3
+
 // `minutes` is the manager's guess at how long it takes. `recent` has the latest service times,
 // oldest first. The guess counts as the first of them, so it fades as real ones come in.
 pub data Errand { name: Label, minutes: Minutes, recent: List<ServiceSeconds> }
@@ -28,7 +31,8 @@ pub fn Errand.learn(edit self, took: Duration) {
     }
 
   seconds = ServiceSeconds.of(took.seconds()) else return
-  @recent = @recent.last_items(remembered - 1) + [seconds]
+  longest = max_stretch * max(@minutes * 60, @expected_seconds())
+  @recent = @recent.last_items(remembered - 1) + [min(seconds, longest)]
 }
 
 // The mean of the recent times, without the shortest and the longest quarter, so that one odd
