@@ -352,10 +352,57 @@ fn try_abandoned_day() {
   stop(server)
 }
 
+// A call can't be backdated, so this notes the calls of the first 25 tickets as stalled.
+fn stall_half(folder: Path) {
+  with saved_state.Store = database.open_in(folder) {
+    database.change(rules.no_caller(), (state, _) => {
+      tickets = List.filled_by(counters / 2, i => state.ticket(i + 1))
+      state.stalled_calls = tickets.filter_map(ticket => ticket.current_call())
+    })
+  }
+}
+
+fn count_stalled(api: web.Client) -> Int {
+  var stalled = 0
+  for counter in send(api, "GET", "/counters", "", 200).at("counters").items() {
+    if counter.at("stalled").bool() { stalled += 1 }
+  }
+
+  stalled
+}
+
+// The line is full, every counter has a customer, and half of them are stalled.
+fn try_stalled_day() {
+  var server = start("stalled")
+  api = log_in()
+  add_errands_and_walk_ins(api)
+  open_counters(api)
+  for i in 0..counters {
+    _ = send(api, "POST", "/counters/{i}/call", "", 200)
+    _ = send(api, "POST", "/tickets", `{"errand":"e0"}`, 201)
+  }
+
+  stop(server)
+  stall_half("stalled")
+  server = start("stalled")
+  _ = send(api, "POST", "/tickets", `{"errand":"e0"}`, 201)
+  _ = send(api, "PUT", "/errands/e0", `{"name":"e0","minutes":239}`, 200)
+  if count_stalled(api) != 25 { panic("the stalled counters are miscounted") }
+
+  _ = send(api, "POST", "/counters/0/finish", `{"ticket":1}`, 200)
+  _ = send(api, "POST", "/counters/1/miss", `{"ticket":2}`, 200)
+  _ = send(api, "POST", "/counters/1/recall", `{"ticket":2}`, 200)
+  refused = send(api, "POST", "/counters/1/miss", `{"ticket":2}`, 409)
+  if refused.at("error").text() != "too_soon" { panic("a miss was wrongly refused") }
+  if count_stalled(api) != 23 { panic("a report hasn't ended a stall") }
+  stop(server)
+}
+
 fn main() {
   try_booked_day()
   try_early_day()
   try_returns_among_calls()
   try_old_errand()
   try_abandoned_day()
+  try_stalled_day()
 }
