@@ -73,7 +73,8 @@ Until a manager sets the hours, we never close and no day ends.
   that it doesn't handle, though its walk-in can make such an appointment late. src/dispatch.tests
   ends with an example of each.
 - A stalled counter stays stalled even if its errand is later expected to take longer. It still
-  counts toward the 50, and keeps its errands from being withdrawn.
+  counts toward the 50, and keeps its errands from being withdrawn. The hour goes by the clock, so
+  setting that back can end a stall.
 - A booking keeps a counter whether or not its holder has checked in, but only until its time.
 - An estimate supposes that the open counters stay open, just those that are stalled now stay
   stalled, everyone answers their call, nobody is recalled, and every booking's holder comes just on

@@ -168,8 +168,8 @@ time, when they're handed out as NOTES.md says (src/plan.stet).
 - The choice is made from the stored line, bookings, counters and expected times (src/floor.stet).
   That it counts each ticket and booking exactly once is only tested.
 - The counters that calls, recalls and estimates go by are just the open ones that aren't stalled.
-  Saving an errand with `State.put_errand` brings no stalled one back. That a finish and a manager's
-  change both do that, and that a report ends the stall, is only tested.
+  Saving an errand's new time (`State.put_errand`) brings no stalled one back. That finishes and
+  managers' changes are saved that way, and that a report ends a stall, is only tested.
 - However far the clock is set back, a walk-in who missed a call is ready for their second within
   four minutes, and no counter is expected to be busy for longer than its customer's whole service.
 

@@ -1,5 +1,7 @@
 # Reviews
 
+Known gaps 1, 2, 3, 12 and 13 below have since been closed. README.md has the rules as they are now.
+
 ## 2027-01-07, at 95462c9
 
 **No bug found.**

@@ -139,6 +139,7 @@ spec fn State.had_stalled(self, counter: Str) -> Bool {
   }
 }
 
+// Whether the counter's service is long overdue, or was before its errand's expected time grew.
 pub fn State.is_stalled(self, counter: Str, now: Moment) -> Bool {
   claim result == (@is_long_overdue(counter, now) or @had_stalled(counter))
 
@@ -156,6 +157,7 @@ fn State.current_calls(self) -> List<Call> {
   @tickets.all_by(it => it.at_counter).values().filter_map(ticket => ticket.current_call())
 }
 
+// Save an errand this way, since its expected time decides which counters are stalled.
 pub fn State.put_errand(edit self, slug: Str, take errand: Errand, now: Moment) {
   // A longer expected time doesn't bring a stalled counter back.
   claim every name: Text {
@@ -171,6 +173,7 @@ pub fn State.put_errand(edit self, slug: Str, take errand: Errand, now: Moment) 
   @errands.put(slug, errand)
 }
 
+// Whether the counter is open, and isn't stalled.
 pub spec fn State.is_working(self, counter: Str, now: Moment) -> Bool {
   @counters.row(counter) is not none
     and not @is_long_overdue(counter, now)
