@@ -1,4 +1,4 @@
-import server/scenarios { anonymous }
+import server/scenarios { anonymous, as_user }
 import ./steps { add_account, hire, log_in, offer, with_server }
 
 with scenarios
@@ -38,5 +38,22 @@ test "a new password replaces the one that the manager knows" {
     expect anonymous().post("/login", `{"name":"carl","password":"carl password"}`).status() == 401
     expect anonymous().post("/login", `{"name":"carl","password":"only carl knows"}`).status()
       == 200
+  })
+}
+
+test "a new password ends all of the caller's tokens, and logging out ends the one that it gives" {
+  with_server(() => {
+    first = hire(log_in("admin"), "carl", "clerk")
+    second = log_in("carl")
+    for client in [first, second] { expect client.get("/counters").status() == 200 }
+
+    change = `{"old_password":"carl password","new_password":"only carl knows"}`
+    renewed = as_user("carl").with_login(first.post("/password", change))
+    for client in [first, second] { expect client.get("/counters").status() == 401 }
+    expect renewed.get("/counters").status() == 200
+
+    expect renewed.post("/logout", "").status() == 204
+    expect renewed.get("/counters").status() == 401
+    expect renewed.post("/logout", "").status() == 401
   })
 }

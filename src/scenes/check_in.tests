@@ -1,6 +1,9 @@
 import tasks
 import server/scenarios { move_clock }
-import ./steps { book, call, called, check_in, miss, open, serve, take_ticket, with_center }
+import ./steps {
+  book, book_at, call, called, check_in, march, miss, open, refusal, serve, status_of, take_ticket,
+  with_center, with_counter_at,
+}
 
 with scenarios
 
@@ -68,5 +71,17 @@ test "someone who is early is called by an idle counter, but can't lose their ti
     expect call(center.ann, "1").json_at("ticket") == "null"
     move_clock(1m)
     expect called(center.ann, "1") == 1
+  })
+}
+
+test "clearing the queue uses up the booking of someone who is early" {
+  with_counter_at(march(2, "10:00"), center => {
+    _ = open(center.ann, "1", ["passport", "stamp"])
+    booked = book_at(center.ann, "passport", march(2, "10:30"))
+    ticket = check_in(center.kiosk, booked)
+    expect center.manager.post("/queue/clear", "").int_at("turned_away") == 1
+    expect status_of(ticket) == "turned_away"
+    expect refusal(check_in(center.kiosk, booked)) == "409 checked_in"
+    expect take_ticket(center.kiosk, "passport").int_at("number") == 2
   })
 }

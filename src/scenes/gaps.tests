@@ -1,5 +1,9 @@
+import time
 import server/scenarios { move_clock }
-import ./steps { book, call, called, check_in, open, serve, take_ticket, with_center }
+import ./steps {
+  book, book_at, call, called, check_in, march, open, serve, set_clock, take_ticket, with_center,
+  with_counter_at,
+}
 
 with scenarios
 
@@ -62,5 +66,37 @@ test "the gaps are measured by recent service times" {
     for _ in 0..3 { _ = serve(center.ann, "1", 4m) }
     _ = book(center.ann, "passport", 5m)
     expect called(center.ann, "1") == 4
+  })
+}
+
+test "a held counter that asks again gets someone who has come since, and fits" {
+  with_counter_at(march(2, "09:00"), center => {
+    _ = open(center.ann, "1", ["passport", "stamp"])
+    _ = book_at(center.ann, "passport", march(2, "09:09"))
+    long = take_ticket(center.kiosk, "passport")
+    expect long.int_at("number") == 1 and long.int_at("estimated_wait_seconds") == 1140
+    expect time.parse(call(center.ann, "1").text_at("held_until")) == march(2, "09:09")
+
+    set_clock(march(2, "09:01"))
+    short = take_ticket(center.kiosk, "stamp")
+    expect short.int_at("number") == 2 and short.int_at("estimated_wait_seconds") == 0
+    expect called(center.ann, "1") == 2
+  })
+}
+
+test "a holder who is seconds late waits for the walk-in who got their counter" {
+  with_counter_at(march(2, "09:55"), center => {
+    _ = open(center.ann, "1", ["passport", "stamp"])
+    booked = book_at(center.ann, "passport", march(2, "10:00"))
+    walk_in = take_ticket(center.kiosk, "passport")
+    expect walk_in.int_at("number") == 1 and walk_in.int_at("estimated_wait_seconds") == 900
+    expect time.parse(call(center.ann, "1").text_at("held_until")) == march(2, "10:00")
+
+    set_clock(march(2, "10:00"))
+    expect called(center.ann, "1") == 1
+    set_clock(march(2, "10:00:05"))
+    late = check_in(center.kiosk, booked)
+    expect late.int_at("number") == 2 and late.int_at("place") == 1
+    expect late.int_at("estimated_wait_seconds") == 595
   })
 }

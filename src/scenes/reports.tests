@@ -60,3 +60,20 @@ test "a clock that's set back doesn't make a wait negative" {
     expect center.manager.get("/reports/tickets").int_at("tickets.0.actual_seconds") == 0
   })
 }
+
+test "the tickets are listed in pages of 1 to 500" {
+  with_center(center => {
+    for _ in 0..3 { _ = take_ticket(center.kiosk, "passport") }
+    first = center.manager.get("/reports/tickets?limit=2")
+    expect first.int_at("tickets.size") == 2
+    expect [0, 1].map(i => first.int_at("tickets.{i}.number")) == [1, 2]
+
+    second = center.manager.get("/reports/tickets?limit=2&cursor={first.text_at("next")}")
+    expect second.int_at("tickets.size") == 1 and second.int_at("tickets.0.number") == 3
+    expect second.json_at("next") == "null"
+
+    for (limit, status) in [(500, 200), (0, 400), (501, 400)] {
+      expect center.manager.get("/reports/tickets?limit={limit}").status() == status
+    }
+  })
+}

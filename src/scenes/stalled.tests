@@ -114,3 +114,29 @@ test "a stalled counter is worked as before, and keeps its errands from being wi
     expect called(center.ann, "1") == 2
   })
 }
+
+test "a shorter expected time can stall a counter, and putting it back doesn't end that" {
+  with_counter_at(at("10:00"), center => {
+    _ = open(center.ann, "1", ["passport", "stamp"])
+    expect offer(center.manager, "passport", 60).status() == 200
+    tickets = [1, 2].map(_ => take_ticket(center.kiosk, "passport"))
+    expect called(center.ann, "1") == 1
+    set_clock(at("11:30"))
+    expect stalled(center) == "false" and wait_on(look_up(tickets[1])) == 60
+
+    for minutes in [10, 60] {
+      expect offer(center.manager, "passport", minutes).status() == 200
+      expect stalled(center) == "true" and wait_on(look_up(tickets[1])) is none
+    }
+  })
+}
+
+test "setting the clock back can end a stall" {
+  after_a_call((center, second) => {
+    _ = open(center.ann, "1", ["passport", "stamp"])
+    set_clock(at("11:15"))
+    expect stalled(center) == "true" and wait_on(look_up(second)) is none
+    set_clock(at("11:05"))
+    expect stalled(center) == "false" and wait_on(look_up(second)) == 60
+  })
+}

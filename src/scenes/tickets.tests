@@ -1,5 +1,5 @@
 import tasks
-import server/scenarios { Reply, TestClient, anonymous }
+import server/scenarios { Reply, TestClient, anonymous, main_host, wait }
 import ./steps { status_of, take_ticket, with_center }
 
 with scenarios
@@ -32,6 +32,22 @@ test "a holder can give up their ticket at a kiosk that's signed in" {
     ticket = take_ticket(center.kiosk, "passport")
     expect center.kiosk.delete("/tickets/{ticket.text_at("id")}").status() == 204
     expect status_of(ticket) == "left"
+  })
+}
+
+test "one address gets 600 give-ups a minute, and can still look up and take tickets" {
+  with_center(center => {
+    ticket = take_ticket(center.kiosk, "passport")
+    stranger = anonymous()
+    for _ in 0..600 { expect stranger.delete("/tickets/made-up").status() == 404 }
+
+    path = "/tickets/{ticket.text_at("id")}"
+    expect stranger.delete(path).status() == 429
+    expect stranger.get(path).text_at("status") == "waiting"
+    expect take_ticket(center.kiosk, "passport").status() == 201
+
+    wait(61s)
+    expect stranger.delete(path).status() == 204
   })
 }
 
