@@ -4,9 +4,9 @@ import time
 import server/http { Request, Response }
 import server/verbs { Verbs }
 import ./appointment { Appointment }
+import ./bookings
 import ./names { Label, Slug }
 import ./paging { Period }
-import ./queue
 import ./roles { Clerk }
 import ./state { database }
 
@@ -63,14 +63,14 @@ fn book(clerk: Clerk, request: Request, booking: Booking) -> Response {
   database.write(request, clerk.caller, (state, tx) => {
     id = tx.new_id()
     booked = Appointment { errand: booking.errand, at: booking.at, name: booking.name }
-    queue.book(edit state, id, booked, tx.now)
+    bookings.book(edit state, id, booked, tx.now)
     http.json_of(201, view(id, booked, outside_hours: false))
   })
 }
 
 fn cancel(clerk: Clerk, request: Request, id: Str) -> Response {
   database.write(request, clerk.caller, (state, _) => {
-    queue.cancel(edit state, id)
+    bookings.cancel(edit state, id)
     http.empty(204)
   })
 }

@@ -2,9 +2,9 @@
 import json { Json }
 import server/http { Anyone, Request, Response }
 import server/verbs { Verbs }
+import ./catalog
 import ./errand { Errand, Minutes }
 import ./names { Label, Slug }
-import ./queue
 import ./roles { Manager }
 import ./state { database }
 
@@ -48,12 +48,14 @@ fn offer(manager: Manager, request: Request, errand: Slug, offer: Offer) -> Resp
 }
 
 fn withdraw(manager: Manager, request: Request, errand: Slug) -> Response {
-  while queue.has_backlog(database.state(), errand) {
-    database.change(manager, (state, tx) => queue.delete_lapsed(edit state, errand, tx.now))
+  // Lapsed bookings pile up without limit, and one change can only delete so many. So all but the
+  // last batch go first, a change at a time. If the errand is in use, the first deletes nothing.
+  while catalog.has_backlog(database.state(), errand) {
+    database.change(manager, (state, tx) => catalog.delete_lapsed(edit state, errand, tx.now))
   }
 
   database.write(request, manager, (state, tx) => {
-    queue.withdraw_errand(edit state, errand, tx.now)
+    catalog.withdraw_errand(edit state, errand, tx.now)
     http.empty(204)
   })
 }

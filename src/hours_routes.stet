@@ -6,9 +6,9 @@ import time { Timestamp }
 import tzdata
 import server/http { Anyone, Request, Response }
 import server/verbs { Verbs }
+import ./bookings
 import ./day_end
 import ./hours { Calendar, Dates, Hours, Week }
-import ./queue
 import ./roles { Manager }
 import ./state { database }
 
@@ -47,7 +47,7 @@ fn set(manager: Manager, request: Request, new: NewHours) -> Response {
   clock = Clock.now()
   (counted, newest) = database.read(request, state => {
     newest_id = copy state.appointments.all().reversed().limit(1).keys().first()
-    (queue.count_outside(state, calendar, clock), newest_id)
+    (bookings.count_outside(state, calendar, clock), newest_id)
   })
 
   database.write(request, manager, (state, tx) => {

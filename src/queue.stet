@@ -1,10 +1,11 @@
 // What customers and clerks do to the queue. Each of these is given the time, and uses no port.
 import error
 import ./appointment { Appointment }
+import ./bookings
+import ./catalog
 import ./dispatch
 import ./floor { Floor }
 import ./forecast { Prospect }
-import ./hours { Calendar }
 import ./plan
 import ./state { Counter, State }
 import ./ticket { Call, Ticket }
@@ -13,14 +14,6 @@ import ./turns
 // Walk-ins can fill only half of the line, so they can't lock out an appointment.
 const max_in_line = 2000
 const max_in_line_for_walk_ins = 1000
-const max_bookings_a_day = 1000
-const max_deleted_at_once = 10_000
-
-pub fn require_errand(state: State, errand: Str) {
-  if not state.errands.has(errand) {
-    fail error.new(422, "There's no such errand.", code: "unknown_errand")
-  }
-}
 
 // A new ticket's number, and what its holder is told.
 pub type Issued = (Int, Prospect)
@@ -42,7 +35,7 @@ pub spec fn has_room(state: State, errand: Str, limit: Int) -> Bool {
 
 // Puts a new ticket in line, and returns its number.
 fn join_line(edit state: State, take ticket: Ticket) -> Int {
-  require_errand(state, ticket.errand)
+  catalog.require_errand(state, ticket.errand)
   limit = if ticket.appointment is none { max_in_line_for_walk_ins } else { max_in_line }
   if state.tickets.all_by(it => it.in_line).count() >= limit {
     fail error.conflict("The queue is full.", code: "queue_full")
@@ -127,55 +120,6 @@ pub fn walk_in(
   fail error.conflict("You're unlikely to be called before we close.", code: "unlikely_today")
 }
 
-pub fn book(edit state: State, id: Str, take booked: Appointment, now: Moment) {
-  require_errand(state, booked.errand)
-  if booked.at < now {
-    fail error.new(422, "That time has passed.", code: "in_the_past")
-  }
-
-  midnight = booked.at.round_down(24h)
-  that_day = state.appointments.all_by(it => it.at).from(midnight).before(midnight + 24h).count()
-  if that_day >= max_bookings_a_day { fail error.conflict("That day is full.", code: "day_full") }
-  if not state.is_open(booked.at) {
-    fail error.new(422, "We're closed at that time.", code: "outside_hours")
-  }
-
-  state.appointments.insert(id, booked)
-}
-
-// How many bookings after `now` are for a time when the calendar has us closed. There may be any
-// number, so this counts a day at a time without reading them, and skips the days that have none.
-pub fn count_outside(state: State, calendar: Calendar, now: Moment) -> Int {
-  var outside = state.appointments.all_by(it => it.at).after(now).count(), midnight = now
-  loop {
-    later = state.appointments.all_by(it => it.at).after(now).from(midnight)
-    [first] = later.limit(1).values() else break
-    date = calendar.date_at(first.at)
-    if calendar.opening_on(date) is some(opening) {
-      to_come = state.appointments.all_by(it => it.at).after(now)
-      outside -= to_come.from(opening.opens_at).before(opening.closes_at).count()
-    }
-
-    midnight = calendar.start_of(date.plus_days(1) else break)
-  }
-
-  outside
-}
-
-fn not_checked_in(state: State, id: Str) -> Appointment {
-  booked = error.found(state.appointments.get(id))
-  if booked.ticket is some(number) {
-    fail error.conflict("That appointment already has ticket {number}.", code: "checked_in")
-  }
-
-  booked
-}
-
-pub fn cancel(edit state: State, id: Str) {
-  _ = not_checked_in(state, id)
-  state.appointments.remove(id)
-}
-
 pub fn check_in(edit state: State, appointment_id: Str, ticket_id: Str, now: Moment) -> Issued {
   // They're told what a look-up would tell them once the change is complete.
   claim if succeeds and forecast.prospect(state, result.0, now) returns found { found == result.1 }
@@ -196,7 +140,7 @@ pub fn check_in(edit state: State, appointment_id: Str, ticket_id: Str, now: Mom
       and state.appointments.row(appointment_id) == Appointment { ..booking, ticket: result.0 }
   }
 
-  booked = not_checked_in(state, appointment_id)
+  booked = bookings.not_checked_in(state, appointment_id)
   if now < booked.at - appointment.max_early {
     fail error.conflict("Check-in opens an hour before the appointment.", code: "too_early")
   }
@@ -251,52 +195,8 @@ pub fn clear(edit state: State) -> Int {
   turned_away
 }
 
-fn require_unneeded(state: State, errand: Str, now: Moment) {
-  _ = error.found(state.errands.get(errand))
-  unused = state.appointments.all_by(it => it.unused).under(errand)
-  is_needed = state.tickets.count_by(it => it.in_line, errand) > 0
-    or state.tickets.all_by(it => it.at_counter).values().any(ticket => ticket.errand == errand)
-    or state.has_counter_for(errand)
-    or unused.from((errand, now - appointment.max_late)).count() > 0
-  if is_needed {
-    fail error.conflict("A counter, a ticket or a booking has that errand.", code: "errand_in_use")
-  }
-}
-
-// Whether the errand has more unused bookings than one change may delete.
-pub fn has_backlog(state: State, errand: Str) -> Bool {
-  state.appointments.all_by(it => it.unused).under(errand).count() > max_deleted_at_once
-}
-
-// Deletes a batch of the bookings that nobody came for, of an errand that nobody needs.
-pub fn delete_lapsed(edit state: State, errand: Str, now: Moment) {
-  claim state.appointments.size() >= (old state).appointments.size() - 10_000
-  claim every id: Text {
-    state.appointments.row(id) is none
-      or state.appointments.row(id) == (old state).appointments.row(id)
-  }
-
-  require_unneeded(state, errand, now)
-  ids = state.appointments.all_by(it => it.unused).under(errand).limit(max_deleted_at_once).keys()
-  for done, id in ids {
-    invariant state.appointments.size() >= (old state).appointments.size() - done
-
-    state.appointments.remove(id)
-  }
-}
-
-// Removes an errand that nobody needs, along with the last of its bookings that nobody came for.
-pub fn withdraw_errand(edit state: State, errand: Str, now: Moment) {
-  delete_lapsed(edit state, errand, now)
-  if state.appointments.all_by(it => it.unused).under(errand).count() > 0 {
-    panic("the caller has deleted any backlog")
-  }
-
-  state.errands.remove(errand)
-}
-
 pub fn open_counter(edit state: State, name: Str, take counter: Counter) {
-  for errand in counter.errands { require_errand(state, errand) }
+  for errand in counter.errands { catalog.require_errand(state, errand) }
   state.counters.put(name, counter)
 }
 

@@ -1,5 +1,5 @@
 import tasks
-import server/scenarios { Reply, TestClient, anonymous, main_host, wait }
+import server/scenarios { Reply, TestClient, anonymous, wait }
 import ./steps { status_of, take_ticket, with_center }
 
 with scenarios
