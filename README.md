@@ -146,7 +146,7 @@ These limits apply to all the proofs:
 - No walk-in ticket is issued while we're closed, and no booking is made for a time when we're
   closed. Working out those times from the hours is only tested.
 
-**Proved of the choice of whom to call** (src/dispatch.stet and `queue.call_next`). An *early holder*
+**Proved of the choice of whom to call** (src/dispatch.stet and `calls.call_next`). An *early holder*
 has checked in before their appointment's time. A counter is *held* when it's kept idle though people
 are waiting for it. An appointment *needs* a counter if no other is expected to be free for it on
 time, when they're handed out as NOTES.md says (src/plan.stet).
@@ -173,7 +173,7 @@ time, when they're handed out as NOTES.md says (src/plan.stet).
 - However far the clock is set back, a walk-in who missed a call is ready for their second within
   four minutes, and no counter is expected to be busy for longer than its customer's whole service.
 
-**Proved of a recall** (`queue.recall`):
+**Proved of a recall** (`calls.recall`):
 - It's only made by a free counter that handles the errand, for a walk-in who is `missed_once`. It's
   their second call, and notes when they missed. It changes nothing else, including their saved wait.
 - It isn't made while a due appointment that the counter handles is in line. As with any walk-in's
@@ -195,7 +195,7 @@ time, when they're handed out as NOTES.md says (src/plan.stet).
   wait is the one that's saved for the reports.
 - It takes a ticket's own id to give it up, and that's enough while it's in line.
 
-**Proved of a miss** (`queue.miss`):
+**Proved of a miss** (`calls.miss`):
 - It's refused just when the ticket isn't at the counter, or the clock is within two minutes of its
   first miss. A refusal changes nothing. Its code and message are only tested.
 

@@ -5,7 +5,7 @@ import server/account { Password }
 import server/http { Anyone, NoLimit, Request, Response, SignedIn }
 import server/members { Member }
 import server/verbs { Verbs }
-import ./queue
+import ./counters
 import ./roles { Manager, Role }
 import ./state { database }
 
@@ -83,7 +83,7 @@ fn remove(manager: Manager, request: Request, id: Str) -> Response {
   permission = members.as_staff(manager)
   database.write(request, manager, (state, tx) => {
     members.remove_account(edit tx, id, permission, database)
-    queue.close_free_counters(edit state, id)
+    counters.close_free_counters(edit state, id)
     http.empty(204)
   })
 }

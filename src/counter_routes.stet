@@ -4,8 +4,9 @@ import json { Json }
 import server/http { Request, Response }
 import server/saved_state { Tx }
 import server/verbs { Verbs }
+import ./calls
+import ./counters
 import ./names { Slug }
-import ./queue
 import ./roles { Clerk }
 import ./state { Counter, database, State }
 import ./views { TicketView }
@@ -63,7 +64,7 @@ fn open(clerk: Clerk, request: Request, counter: Slug, opening: Opening) -> Resp
     if state.counters.has(counter) { require_own(state, tx, counter) }
     owner = state.counters.get(counter)?.clerk else tx.user_id
     errands = Set.of(opening.errands.map<Text>(errand => errand)).keys()
-    queue.open_counter(edit state, counter, Counter { clerk: owner, errands, opened_at: tx.now })
+    counters.open(edit state, counter, Counter { clerk: owner, errands, opened_at: tx.now })
     http.json_of(200, view(state, counter, tx.now))
   })
 }
@@ -71,7 +72,7 @@ fn open(clerk: Clerk, request: Request, counter: Slug, opening: Opening) -> Resp
 fn close(clerk: Clerk, request: Request, counter: Slug) -> Response {
   database.write(request, clerk.caller, (state, tx) => {
     require_own(state, tx, counter)
-    queue.close_counter(edit state, counter)
+    counters.close(edit state, counter)
     http.empty(204)
   })
 }
@@ -82,7 +83,7 @@ Answer is Json { writes_null = true }
 fn call(clerk: Clerk, request: Request, counter: Slug) -> Response {
   database.write(request, clerk.caller, (state, tx) => {
     require_own(state, tx, counter)
-    answer = match queue.call_next(edit state, counter, tx.now) {
+    answer = match calls.call_next(edit state, counter, tx.now) {
       :called(number) => Answer { ticket: views.ticket(state, number) }
       :held(until) => Answer { held_until: until }
       :nobody => Answer {}
@@ -97,7 +98,7 @@ data Report is Json { ticket: Int }
 fn recall(clerk: Clerk, request: Request, counter: Slug, report: Report) -> Response {
   database.write(request, clerk.caller, (state, tx) => {
     require_own(state, tx, counter)
-    queue.recall(edit state, counter, report.ticket, tx.now)
+    calls.recall(edit state, counter, report.ticket, tx.now)
     http.json_of(200, Answer { ticket: views.ticket(state, report.ticket) })
   })
 }
@@ -105,7 +106,7 @@ fn recall(clerk: Clerk, request: Request, counter: Slug, report: Report) -> Resp
 fn finish(clerk: Clerk, request: Request, counter: Slug, report: Report) -> Response {
   database.write(request, clerk.caller, (state, tx) => {
     require_own(state, tx, counter)
-    queue.finish(edit state, counter, report.ticket, tx.now)
+    calls.finish(edit state, counter, report.ticket, tx.now)
     http.json_of(200, views.ticket(state, report.ticket))
   })
 }
@@ -113,7 +114,7 @@ fn finish(clerk: Clerk, request: Request, counter: Slug, report: Report) -> Resp
 fn miss(clerk: Clerk, request: Request, counter: Slug, report: Report) -> Response {
   database.write(request, clerk.caller, (state, tx) => {
     require_own(state, tx, counter)
-    queue.miss(edit state, counter, report.ticket, tx.now)
+    calls.miss(edit state, counter, report.ticket, tx.now)
     http.json_of(200, views.ticket(state, report.ticket))
   })
 }

@@ -3,10 +3,12 @@
 // it decided.
 import random
 import ./bookings { book }
+import ./calls { call_next, finish, miss, Next, recall }
+import ./counters
 import ./errand { Errand }
 import ./hours { Hours, Week }
-import ./state { hours_key }
-import ./ticket { Status }
+import ./state { Counter, hours_key }
+import ./ticket { Call, Status }
 
 table Job | minutes: Int {
   short   | 2
@@ -93,7 +95,7 @@ fn Day.take_step(edit self, step: Step) {
       leave(edit @state, id)
     }
     :open(window, first, second) => {
-      open_counter(edit @state, window.name, Counter {
+      counters.open(edit @state, window.name, Counter {
         clerk: "ann",
         errands: [first.name, second.name],
       })
@@ -101,7 +103,7 @@ fn Day.take_step(edit self, step: Step) {
       @open[window] = [first, second]
     }
     :close(window) => if not @serving.has(window) {
-      close_counter(edit @state, window.name)
+      counters.close(edit @state, window.name)
       _ = @open.swap_remove(window)
     }
     :call(window) => { _ = @call(window) }

@@ -1,5 +1,5 @@
-// Whose turn it is, as SPEC.md and NOTES.md word it, for the claims on `queue.call_next` and
-// `queue.recall`. Nothing here runs. It reads the stored rows, and not the Floor that the code
+// Whose turn it is, as SPEC.md and NOTES.md word it, for the claims on `calls.call_next` and
+// `calls.recall`. Nothing here runs. It reads the stored rows, and not the Floor that the code
 // chooses from.
 import ./state { State }
 import ./ticket { Call }

@@ -10,6 +10,7 @@ import web
 import server/rules
 import server/saved_state
 import /src/appointment { Appointment }
+import /src/calls
 import /src/day_end
 import /src/errand { Errand }
 import /src/hours { Hours, Week }
@@ -213,14 +214,14 @@ fn save_missed_calls(folder: Path) {
       at = now - 90s + 120ms * number
       _ = database.change(
         rules.no_caller(),
-        (state, tx) => queue.call_next(edit state, "0", tx.now),
+        (state, tx) => calls.call_next(edit state, "0", tx.now),
       )
       database.change(rules.no_caller(), (state, _) => {
         if state.ticket(number).status is not :first_call(_) {
           panic("only a first miss is backdated")
         }
 
-        queue.miss(edit state, "0", number, at)
+        calls.miss(edit state, "0", number, at)
       })
     }
   }
