@@ -182,7 +182,7 @@ time, when they're handed out as NOTES.md says (src/plan.stet).
   the counter before they'd be done. The two minutes, other walk-ins and the hours don't stop it.
 - A refused recall changes nothing. Which code it gets is only tested.
 
-**Proved of a ticket** (src/queue.stet and src/ticket_routes.stet):
+**Proved of a ticket** (src/kiosk.stet, src/queue.stet and src/ticket_routes.stet):
 - A walk-in gets one only if the errand is offered, the line has room and we're open. They then
   always get one if no hours are set, if they ask for it `anyway`, or if an open counter that isn't
   stalled handles the errand and their wait ends before closing.

@@ -2,12 +2,14 @@
 // SPEC.md and NOTES.md word them. The `Day` keeps its own books, and asks the real code only what
 // it decided.
 import random
+import ./appointment { Appointment }
 import ./bookings { book }
 import ./calls { call_next, finish, miss, Next, recall }
 import ./counters
 import ./errand { Errand }
-import ./hours { Hours, Week }
-import ./state { Counter, hours_key }
+import ./forecast { Prospect }
+import ./kiosk { check_in, walk_in }
+import ./state { Counter }
 import ./ticket { Call, Status }
 
 table Job | minutes: Int {
@@ -507,36 +509,6 @@ fn check_forecast(take before: Day) {
   for person in day.line.filter(each => told.has(each.number)) {
     expect not windows.any(window => day.open[window].has(person.job))
   }
-}
-
-test "check-in goes on when the line is closed to walk-ins, until it has 2,000" {
-  var day = Day { state: State { last_number: 1999 } }
-  day.state.errands.put("short", Errand("short", 2))
-  for number in 1..=1999 {
-    day.state.tickets.put(number, Ticket { id: "t{number}", errand: "short", issued_at: day.now })
-  }
-
-  for id in ["a", "b"] {
-    book(edit day.state, id, Appointment { errand: "short", at: day.now, name: "Lee" }, day.now)
-  }
-
-  expect walk_in(edit day.state, "w", "short", day.now) fails error.Error { status: 409, .. }
-  expect check_in(edit day.state, "a", "ta", day.now)
-    == (2000, Prospect { place: 1, wait_seconds: none })
-  expect check_in(edit day.state, "b", "tb", day.now) fails error.Error { status: 409, .. }
-}
-
-test "a full line is refused before the hours are looked at" {
-  var state = State { last_number: 1000 }
-  now = Moment.from_seconds(1_800_000_000)
-  state.errands.put("short", Errand("short", 2))
-  state.hours.put(hours_key, Hours { zone: "UTC", week: Week {} })
-  for number in 1..=1000 {
-    state.tickets.put(number, Ticket { id: "t{number}", errand: "short", issued_at: now })
-  }
-
-  expect walk_in(edit state, "w", "short", now, each(false, true)) fails e
-    and e.code == "queue_full"
 }
 
 test "of tickets that an earlier release saved, only one on its second call is exempt from waiting" {

@@ -4,6 +4,7 @@ import server/http { Anyone, Request, Response }
 import server/rate
 import server/rules
 import server/verbs { Verbs }
+import ./kiosk
 import ./names { Slug }
 import ./queue
 import ./roles { Kiosk, Manager }
@@ -20,8 +21,8 @@ pub fn add_routes(edit router: http.Router<Text>) {
 
 data WalkIn is Json { errand: Slug, anyway: Bool = false }
 
-fn issue(kiosk: Kiosk, request: Request, walk_in: WalkIn) -> Response {
-  database.write(request, kiosk, (state, tx) => {
+fn issue(caller: Kiosk, request: Request, walk_in: WalkIn) -> Response {
+  database.write(request, caller, (state, tx) => {
     http.json_of(201, print_walk_in(edit state, tx.new_id(), walk_in, tx.now))
   })
 }
@@ -39,10 +40,10 @@ fn print_walk_in(edit state: State, id: Str, asked: WalkIn, now: Moment) -> Held
 
   claim if succeeds { views.is_saved(state, result) }
   claim if succeeds and not asked.anyway {
-    queue.ends_before_closing(state, result.ticket.value.issued_at, result.estimated_wait_seconds)
+    kiosk.ends_before_closing(state, result.ticket.value.issued_at, result.estimated_wait_seconds)
   }
 
-  (number, prospect) = queue.walk_in(edit state, id, asked.errand, now, asked.anyway)
+  (number, prospect) = kiosk.walk_in(edit state, id, asked.errand, now, asked.anyway)
   views.held_ticket(state, number, prospect)
 }
 
@@ -57,12 +58,12 @@ fn print_check_in(edit state: State, booking_id: Str, id: Str, now: Moment) -> H
 
   claim if succeeds { views.is_saved(state, result) }
 
-  (number, prospect) = queue.check_in(edit state, booking_id, id, now)
+  (number, prospect) = kiosk.check_in(edit state, booking_id, id, now)
   views.held_ticket(state, number, prospect)
 }
 
-fn check_in(kiosk: Kiosk, request: Request, id: Str) -> Response {
-  database.write(request, kiosk, (state, tx) => {
+fn check_in(caller: Kiosk, request: Request, id: Str) -> Response {
+  database.write(request, caller, (state, tx) => {
     http.json_of(201, print_check_in(edit state, id, tx.new_id(), tx.now))
   })
 }

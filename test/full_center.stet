@@ -14,7 +14,7 @@ import /src/calls
 import /src/day_end
 import /src/errand { Errand }
 import /src/hours { Hours, Week }
-import /src/queue
+import /src/kiosk
 import /src/state { Counter, database, State }
 import /src/ticket { Ticket }
 
@@ -201,7 +201,7 @@ fn save_missed_calls(folder: Path) {
       errand = if i < 500 { "e0" } else { "e2" }
       database.change(rules.no_caller(), (state, tx) => {
         require_no_hours(state)
-        _ = queue.walk_in(edit state, tx.new_id(), errand, tx.now - 1h)
+        _ = kiosk.walk_in(edit state, tx.new_id(), errand, tx.now - 1h)
       })
     }
 
