@@ -29,14 +29,15 @@ pub spec fn has_room(state: State, errand: Str, limit: Int) -> Bool {
   state.errands.row(errand) is not none and state.tickets.all_by(it => it.in_line).count() < limit
 }
 
-// Puts a new ticket in line, and returns its number.
-fn join_line(edit state: State, take ticket: Ticket) -> Int {
-  catalog.require_errand(state, ticket.errand)
-  limit = if ticket.appointment is none { max_in_line_for_walk_ins } else { max_in_line }
+fn require_room(state: State, errand: Str, limit: Int) {
+  catalog.require_errand(state, errand)
   if state.tickets.all_by(it => it.in_line).count() >= limit {
     fail error.conflict("The queue is full.", code: "queue_full")
   }
+}
 
+// Puts a new ticket in line, and returns its number.
+fn join_line(edit state: State, take ticket: Ticket) -> Int {
   state.last_number += 1
   state.tickets.insert(state.last_number, ticket)
   state.last_number
@@ -44,14 +45,14 @@ fn join_line(edit state: State, take ticket: Ticket) -> Int {
 
 // Saves a new ticket's estimate with it. This has to be the last thing that a change does, so that
 // the forecast sees the state that a look-up will.
-fn save_estimate(edit state: State, number: Int) -> Issued {
+fn save_estimate(edit state: State, number: Int) -> Prospect {
   spec before = state
   ticket = state.ticket(number)
   prospect =
     forecast.prospect(state, number, ticket.issued_at) else panic("a new ticket is in line")
   state.tickets.put(number, Ticket { ..ticket, estimated_seconds: prospect.wait_seconds })
   proof forecast.same_prospect(before, state, number, before.ticket(number).issued_at)
-  (number, prospect)
+  prospect
 }
 
 // Whether no hours are set, or we're open and a wait of that long would end before we close.
@@ -62,8 +63,17 @@ pub spec fn ends_before_closing(state: State, now: Moment, wait_seconds: Int?) -
     and now + Duration.from_seconds(wait) < closing
 }
 
-// With `anyway`, they take a ticket even if it's unlikely to be called today. It takes a place in
-// line to get an estimate, so a refusal relies on the store to undo the change.
+// When we close today, or none if no hours are set. It fails if we're closed now.
+fn closing_time(state: State, now: Moment) -> Moment? {
+  calendar = try state.calendar()
+  calendar.closes_at(now) else fail error.conflict("We're closed.", code: "closed")
+}
+
+fn is_called_before(prospect: Prospect, now: Moment, closing: Moment) -> Bool {
+  prospect.wait_seconds is some(wait) and now + Duration.from_seconds(wait) < closing
+}
+
+// With `anyway`, they take a ticket even if it's unlikely to be called today.
 pub fn walk_in(
   edit state: State,
   id: Str,
@@ -99,21 +109,22 @@ pub fn walk_in(
         }))
   }
 
-  has_counter = state.has_working_counter_for(errand, now)
-  number = join_line(edit state, Ticket { id, errand, issued_at: now })
-  calendar = state.calendar() else return save_estimate(edit state, number)
-  closing = calendar.closes_at(now) else fail error.conflict("We're closed.", code: "closed")
-  if anyway { return save_estimate(edit state, number) }
-  if not has_counter {
+  require_room(state, errand, max_in_line_for_walk_ins)
+  closing = closing_time(state, now)
+  deadline = if anyway { none } else { closing }
+  if deadline is not none and not state.has_working_counter_for(errand, now) {
     fail error.conflict("No open counter handles that errand.", code: "no_counter")
   }
 
-  issued = save_estimate(edit state, number)
-  if issued.1.wait_seconds is some(wait) and now + Duration.from_seconds(wait) < closing {
-    return issued
+  // It takes a place in line to get an estimate, so the last refusal relies on the store to undo
+  // the change.
+  number = join_line(edit state, Ticket { id, errand, issued_at: now })
+  prospect = save_estimate(edit state, number)
+  if deadline is some(at) and not is_called_before(prospect, now, at) {
+    fail error.conflict("You're unlikely to be called before we close.", code: "unlikely_today")
   }
 
-  fail error.conflict("You're unlikely to be called before we close.", code: "unlikely_today")
+  (number, prospect)
 }
 
 pub fn check_in(edit state: State, appointment_id: Str, ticket_id: Str, now: Moment) -> Issued {
@@ -145,8 +156,9 @@ pub fn check_in(edit state: State, appointment_id: Str, ticket_id: Str, now: Mom
     fail error.conflict("That appointment has passed. Take a walk-in ticket.", code: "too_late")
   }
 
+  require_room(state, booked.errand, max_in_line)
   ticket = Ticket { id: ticket_id, errand: booked.errand, appointment: booked.at, issued_at: now }
   number = join_line(edit state, ticket)
   state.appointments.put(appointment_id, Appointment { ..booked, ticket: number })
-  save_estimate(edit state, number)
+  (number, save_estimate(edit state, number))
 }
