@@ -1,4 +1,6 @@
 // A counter calls or recalls a customer, and then reports a finish or a miss.
+part proofs/calls
+
 import error
 import ./counters
 import ./dispatch
@@ -70,57 +72,23 @@ pub fn call_next(edit state: State, counter: Str, now: Moment) -> Next {
 
   counters.require_free(state, counter)
   floor = Floor.of(state, now, until: now)
-  desk = floor.desks.find_where(each => each.name == counter) else panic("the counter is open")
-
-  // An appointment on the floor that this desk handles is a stored one that the counter handles.
-  prove every each in floor.line {
-    every end: Moment {
-      if each.appointment is some(at) and at < end and floor.desks[desk].handles[each.errand] {
-        turns.has_appointment(state, counter, now, end)
-      }
-    }
-  }
-
-  // So a walk-in whom the decision keeps waiting for one may be passed over.
-  prove every each in floor.line {
-    if each.appointment is none
-        and plan.is_needed_before(floor, desk, now, none, now + floor.takes[each.errand]) {
-      turns.may_be_passed_over(state, each.number, counter, now)
-    }
-  }
-
-  // Whoever is ready by their stored ticket is someone on the floor whom this desk can call.
-  prove every mine: Int {
-    if turns.is_ready(state, mine, counter, now) {
-      any each in floor.line {
-        each.number == mine
-          and each.is_holder(state, now)
-          and dispatch.can_call(floor, desk, now, each)
-      }
-    }
-  }
-
-  // Each errand has just one index.
-  prove every a in floor.line {
-    every b in floor.line {
-      if a.is_holder(state, now)
-          and b.is_holder(state, now)
-          and turns.are_alike(state, a.number, b.number) {
-        a.errand == b.errand
-      }
-    }
-  }
-
+  desk = floor.desk_of(counter)
+  proof floor_agrees_with_turns(state, counter, now, floor, desk)
   number = match dispatch.decide(floor, desk, now) {
     :call(position) => floor.line[position].number
     :hold(until) => return :held(until)
     :nobody => return :nobody
   }
 
-  var ticket = state.ticket(number)
-  ticket.call(Call { counter, at: now })
-  state.tickets.put(number, ticket)
+  save_call(edit state, number, Call { counter, at: now })
   :called(number)
+}
+
+// It's inline so that the proofs of its callers, and of the store's rules, follow the edit.
+inline fn save_call(edit state: State, number: Int, take call: Call) {
+  var ticket = state.ticket(number)
+  ticket.call(call)
+  state.tickets.put(number, ticket)
 }
 
 // Gives a walk-in who missed a call their second one now, at an open counter. They go ahead of
@@ -172,13 +140,12 @@ pub fn recall(edit state: State, counter: Str, number: Int, now: Moment) {
     fail error.conflict("That isn't a walk-in who is owed a second call.", code: "not_missed")
   }
 
-  var ticket = state.ticket(number)
-  if not state.counter(counter).errands.has(ticket.errand) {
+  if not state.counter(counter).errands.has(state.ticket(number).errand) {
     fail error.conflict("This counter doesn't handle that ticket's errand.", code: "wrong_errand")
   }
 
   floor = Floor.of(state, now, until: now)
-  desk = floor.desks.find_where(each => each.name == counter) else panic("the counter is open")
+  desk = floor.desk_of(counter)
   customer = floor.line.first_where(each => each.number == number) else panic("they're in line")
   match dispatch.obstacle(floor, desk, now, customer.errand) {
     some(:due) =>
@@ -190,8 +157,7 @@ pub fn recall(edit state: State, counter: Str, number: Int, now: Moment) {
     none => {}
   }
 
-  ticket.call(Call { counter, at: now })
-  state.tickets.put(number, ticket)
+  save_call(edit state, number, Call { counter, at: now })
 }
 
 // A clerk's report names the ticket, so that one which is sent twice can't end the next customer's.

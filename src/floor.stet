@@ -35,6 +35,11 @@ fn Desk.errand_count(self) -> Size { @handles.count(is_handled => is_handled) }
 // expected time.
 pub data Floor { line: List<Customer>, desks: List<Desk>, takes: [ServiceTime; 100] }
 
+// The position in `desks` of a counter that's open and isn't stalled.
+pub fn Floor.desk_of(self, counter: Str) -> Size {
+  @desks.find_where(each => each.name == counter) else panic("the counter is open")
+}
+
 pub spec fn Floor.is_in_order(self) -> Bool {
   every later in 0..@line.size {
     every earlier in 0..later {
