@@ -83,7 +83,9 @@ fn remove(manager: Manager, request: Request, id: Str) -> Response {
   permission = members.as_staff(manager)
   database.write(request, manager, (state, tx) => {
     members.remove_account(edit tx, id, permission, database)
-    counters.close_free_counters(edit state, id)
+
+    // Otherwise estimates would go on counting on their counters.
+    counters.close_free(edit state, counter => counter.clerk == id)
     http.empty(204)
   })
 }

@@ -19,15 +19,19 @@ pub fn close(edit state: State, name: Str) {
   state.counters.remove(name)
 }
 
-// Closes those of a clerk's counters that have no customer, so that estimates stop counting on
-// them.
-pub fn close_free_counters(edit state: State, clerk: Str) {
+// Closes those of the chosen counters that have no customer.
+pub fn close_free(edit state: State, is_chosen: fn(Counter) -> Bool) {
   claim every name: Text {
-    state.counters.row(name) == (old state).counters.row(name)
-      or state.tickets.rows_with(it => it.at_counter, name).size() == 0
+    if (old state).counters.row(name) is some(was)
+        and is_chosen(was)
+        and state.number_at(name) is none {
+      state.counters.row(name) is none
+    } else {
+      state.counters.row(name) == (old state).counters.row(name)
+    }
   }
 
   for (name, counter) in state.counters.all().to_list() {
-    if counter.clerk == clerk and state.number_at(name) is none { state.counters.remove(name) }
+    if is_chosen(counter) and state.number_at(name) is none { state.counters.remove(name) }
   }
 }

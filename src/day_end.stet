@@ -1,7 +1,9 @@
 // Ends each day at midnight in the center's zone.
 import tasks
 import server/rules
+import ./counters
 import ./hours { Hours }
+import ./queue
 import ./state { database, hours_key, State }
 import ./ticket { Ticket }
 
@@ -63,66 +65,16 @@ pub fn end_if_due(edit state: State, now: Moment) {
   claim state.midnight_due(now) is none
 
   if state.midnight_due(now) is some(midnight) {
-    close_counters(edit state, midnight)
-    turn_away(edit state, midnight)
+    counters.close_free(edit state, counter => counter.is_from_before(midnight))
+    _ = queue.turn_away(edit state, ticket => is_left_over(ticket, midnight))
   }
 
   state.owed_midnight = none
   state.midnights_counted_to = now
 }
 
-fn close_counters(edit state: State, midnight: Moment) {
-  claim every name: Text {
-    if (old state).counters.row(name) is some(was)
-        and was.is_from_before(midnight)
-        and state.number_at(name) is none {
-      state.counters.row(name) is none
-    } else {
-      state.counters.row(name) == (old state).counters.row(name)
-    }
-  }
-
-  for (name, counter) in state.counters.all().to_list() {
-    if counter.is_from_before(midnight) and state.number_at(name) is none {
-      state.counters.remove(name)
-    }
-  }
-}
-
 fn is_left_over(ticket: Ticket, midnight: Moment) -> Bool {
-  ticket.status is :waiting
-    and ticket.issued_at < midnight
-    and (ticket.appointment else ticket.issued_at) < midnight
-}
-
-fn turn_away(edit state: State, midnight: Moment) {
-  claim every number: Int {
-    if (old state).tickets.row(number) is some(was) and is_left_over(was, midnight) {
-      state.tickets.row(number) == Ticket { ..was, status: :closed(:turned_away) }
-    } else {
-      state.tickets.row(number) == (old state).tickets.row(number)
-    }
-  }
-
-  line = state.tickets.all_by(it => it.in_line).to_list()
-  for done, (number, ticket) in line {
-    invariant every other: Int {
-      state.tickets.row(other) == (old state).tickets.row(other)
-        or ((old state).tickets.row(other) is some(was)
-          and is_left_over(was, midnight)
-          and state.tickets.row(other) == Ticket { ..was, status: :closed(:turned_away) })
-    }
-
-    invariant every i in 0..done {
-      if is_left_over(line[i].1, midnight) {
-        state.tickets.row(line[i].0)?.status is some(:closed(_))
-      }
-    }
-
-    if is_left_over(ticket, midnight) {
-      state.tickets.put(number, Ticket { ..ticket, status: :closed(:turned_away) })
-    }
-  }
+  ticket.issued_at < midnight and (ticket.appointment else ticket.issued_at) < midnight
 }
 
 // If the clock has been set back, there's no day to end, but its midnights have to count again.

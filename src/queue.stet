@@ -22,22 +22,38 @@ pub fn leave(edit state: State, id: Str) {
   state.tickets.put(number, Ticket { ..ticket, status: :closed(:left) })
 }
 
-// Closes the tickets that are still waiting for a first call, as at the end of the day, and returns
-// how many. Those who are owed a second call keep it.
-pub fn clear(edit state: State) -> Int {
-  // No other ticket changes.
+// Closes those of the chosen tickets that are still waiting for a first call, and returns how many.
+// Anyone who is owed a second call keeps it.
+pub fn turn_away(edit state: State, is_chosen: fn(Ticket) -> Bool) -> Int {
   claim every number: Int {
-    state.tickets.row(number) == (old state).tickets.row(number)
-      or ((old state).tickets.row(number) is some(was)
-        and was.status is :waiting
-        and state.tickets.row(number) == Ticket { ..was, status: :closed(:turned_away) })
+    if (old state).tickets.row(number) is some(was) and was.status is :waiting and is_chosen(was) {
+      state.tickets.row(number) == Ticket { ..was, status: :closed(:turned_away) }
+    } else {
+      state.tickets.row(number) == (old state).tickets.row(number)
+    }
   }
 
   var turned_away = 0
-  for (number, ticket) in state.tickets.all_by(it => it.in_line).to_list() {
-    if ticket.status is not :waiting { continue }
-    state.tickets.put(number, Ticket { ..ticket, status: :closed(:turned_away) })
-    turned_away += 1
+  line = state.tickets.all_by(it => it.in_line).to_list()
+  for done, (number, ticket) in line {
+    invariant every other: Int {
+      state.tickets.row(other) == (old state).tickets.row(other)
+        or ((old state).tickets.row(other) is some(was)
+          and was.status is :waiting
+          and is_chosen(was)
+          and state.tickets.row(other) == Ticket { ..was, status: :closed(:turned_away) })
+    }
+
+    invariant every i in 0..done {
+      if line[i].1.status is :waiting and is_chosen(line[i].1) {
+        state.tickets.row(line[i].0)?.status is some(:closed(_))
+      }
+    }
+
+    if ticket.status is :waiting and is_chosen(ticket) {
+      state.tickets.put(number, Ticket { ..ticket, status: :closed(:turned_away) })
+      turned_away += 1
+    }
   }
 
   turned_away

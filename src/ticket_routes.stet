@@ -88,6 +88,6 @@ data Cleared is Json { turned_away: Int }
 
 fn clear(manager: Manager, request: Request) -> Response {
   database.write(request, manager, (state, _) => {
-    http.json_of(200, Cleared { turned_away: queue.clear(edit state) })
+    http.json_of(200, Cleared { turned_away: queue.turn_away(edit state, _ => true) })
   })
 }
