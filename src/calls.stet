@@ -6,7 +6,7 @@ import ./counters
 import ./dispatch
 import ./floor { Floor }
 import ./plan
-import ./state { State }
+import ./state { Service, State }
 import ./ticket { Call, Ticket }
 import ./turns
 
@@ -161,21 +161,17 @@ pub fn recall(edit state: State, counter: Str, number: Int, now: Moment) {
 }
 
 // A clerk's report names the ticket, so that one which is sent twice can't end the next customer's.
-fn ticket_at(state: State, counter: Str, number: Int) -> Ticket {
-  if state.number_at(counter) != number {
-    fail error.conflict("That ticket isn't at this counter.", code: "not_at_counter")
-  }
-
-  state.ticket(number)
+fn require_service(state: State, counter: Str, number: Int) -> Service {
+  if state.service_at(counter) is some(service) and service.number == number { return service }
+  fail error.conflict("That ticket isn't at this counter.", code: "not_at_counter")
 }
 
 pub fn finish(edit state: State, counter: Str, number: Int, now: Moment) {
-  ticket = ticket_at(state, counter, number)
-  call = ticket.current_call() else panic("a ticket that's at a counter has been called")
-  var errand = state.errand(ticket.errand)
-  errand.learn(now - call.at)
-  state.put_errand(ticket.errand, errand, now)
-  state.tickets.put(number, Ticket { ..ticket, status: :closed(:served) })
+  service = require_service(state, counter, number)
+  var errand = state.errand(service.errand)
+  errand.learn(now - service.call.at)
+  state.put_errand(service.errand, errand, now)
+  state.tickets.put(number, Ticket { ..state.ticket(number), status: :closed(:served) })
 }
 
 pub fn miss(edit state: State, counter: Str, number: Int, now: Moment) {
@@ -192,7 +188,8 @@ pub fn miss(edit state: State, counter: Str, number: Int, now: Moment) {
     state.tickets.row(number)?.status == :missed_once(now)
   }
 
-  var ticket = ticket_at(state, counter, number)
+  _ = require_service(state, counter, number)
+  var ticket = state.ticket(number)
   if ticket.time_left(now) is some(left) {
     seconds = left.round_up(1s).seconds()
     fail error.conflict("They may still come back. Seconds left: {seconds}.", code: "too_soon")

@@ -4,7 +4,7 @@ part proofs/floor
 import server/store
 import ./appointment { Appointment }
 import ./errand { Errand }
-import ./state { State }
+import ./state { Service, State }
 import ./ticket { return_deadline, Ticket }
 
 // An appointment that's further off than this can't affect a call.
@@ -282,9 +282,8 @@ fn working_desks(state: State, errands: Map<Text, ErrandIndex>, now: Moment) -> 
 }
 
 fn free_at(state: State, counter: Str, now: Moment) -> Moment {
-  ticket = state.ticket(state.number_at(counter) else return now)
-  call = ticket.current_call() else panic("a ticket that's at a counter has been called")
-  ends = min(call.at, now) + Duration.from_seconds(state.errand(ticket.errand).expected_seconds())
+  Service { errand, call, .. } = state.service_at(counter) else return now
+  ends = min(call.at, now) + Duration.from_seconds(state.errand(errand).expected_seconds())
   if ends > now { ends } else { now + overrun }
 }
 

@@ -16,6 +16,9 @@ pub fn Counter.is_from_before(self, midnight: Moment) -> Bool {
   at < midnight
 }
 
+// A call that a counter has made, and hasn't yet reported on.
+pub data Service { number: Int, errand: Text, call: Call }
+
 pub data TicketIndexes {
   id: store.Index<Text>,
   issued_at: store.Index<Moment>,
@@ -118,6 +121,14 @@ pub fn State.number_at(self, counter: Str) -> Int? {
   @tickets.find(it => it.at_counter, counter)?.0
 }
 
+// Returns none if the counter is free.
+pub fn State.service_at(self, counter: Str) -> Service? {
+  number = try @number_at(counter)
+  ticket = @ticket(number)
+  call = ticket.current_call() else panic("a ticket that's at a counter has been called")
+  Service { number, errand: ticket.errand, call }
+}
+
 // Whether the counter's service has run more than an hour past its errand's expected time, in whole
 // milliseconds. A change's time has no finer part, and a read in the same one has to agree with it.
 pub spec fn State.is_long_overdue(self, counter: Str, now: Moment) -> Bool {
@@ -143,9 +154,8 @@ spec fn State.had_stalled(self, counter: Str) -> Bool {
 pub fn State.is_stalled(self, counter: Str, now: Moment) -> Bool {
   claim result == (@is_long_overdue(counter, now) or @had_stalled(counter))
 
-  ticket = @ticket(@number_at(counter) else return false)
-  call = ticket.current_call() else panic("a ticket that's at a counter has been called")
-  expected = Duration.from_seconds(@errand(ticket.errand).expected_seconds())
+  Service { errand, call, .. } = @service_at(counter) else return false
+  expected = Duration.from_seconds(@errand(errand).expected_seconds())
   (now - call.at).ms() > (expected + max_overrun).ms() or @stalled_calls.has(call)
 }
 
