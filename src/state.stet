@@ -142,13 +142,13 @@ pub State is saved_state.Stored {
   keeps_members = true
 
   fn rules(before: State, after: State, edit tx: Tx) {
-    // A new table won't compile until it's listed here. Give it a rule, or write `name: _`.
+    // A new table won't compile until it's listed here, so think then about what rules it needs.
     State {
       errands,
       counters,
       appointments,
-      tickets,
-      last_number,
+      tickets: _,
+      last_number: _,
       hours: _,
       midnights_counted_to: _,
       owed_midnight: _,
@@ -172,99 +172,91 @@ pub State is saved_state.Stored {
     kept_few_deleted = tx.keeps_rule("a change deletes at most 10,000 bookings", few_deleted)
     proved require kept_few_deleted
 
-    own_counter = counters.all_changes(before.counters, (_, was, is_now) => {
-      counter = was else return true
-      roles.may_work(tx, counter.clerk)
-        or (tx.user_id == ""
-          and is_now is none
-          and before.midnight_due(tx.now) is some(midnight)
-          and counter.is_from_before(midnight))
-    })
-
-    tx.guard_rule("only its clerk, a manager or the end of its day changes a counter", own_counter)
-
-    numbered_in_order = last_number >= before.last_number
-      and tickets.all_changes(before.tickets, (number, was, is_now) => {
-        is_now is not none and (was is not none or before.last_number < number <= last_number)
-      })
-
-    kept_numbered_in_order =
-      tx.keeps_rule("tickets are numbered in order, and never removed", numbered_in_order)
-    proved require kept_numbered_in_order
-
-    in_steps = tickets.all_changes(before.tickets, (_, was, is_now) => match (was, is_now) {
-      (some(earlier), some(later)) => ticket.is_step(earlier.status, later.status)
-      (none, some(issued)) => issued.status is :waiting
-      (_, none) => true
-    })
-
-    kept_in_steps = tx.keeps_rule("someone who misses a call gets exactly one more", in_steps)
-    proved require kept_in_steps
-
-    // Holders have no accounts, so a change that's made by one isn't theirs.
-    left_by_holder = tx.user_id == "" or tickets.all_changes(before.tickets, (_, _, is_now) => {
-      is_now?.status is not some(:closed(:left))
-    })
-
-    kept_left_by_holder = tx.keeps_rule("no account gives up a customer's ticket", left_by_holder)
-    proved require kept_left_by_holder
-
-    // Apart from its status, a ticket only ever gains its wait, at the first call, and the time of
-    // its first miss, at the second.
-    as_issued = tickets.all_changes(before.tickets, (_, was, is_now) => {
-      (some(earlier), some(later)) = (was, is_now) else return true
-      waited_seconds = if earlier.status is :waiting {
-        later.waited_seconds
-      } else {
-        earlier.waited_seconds
-      }
-
-      first_missed_at = match (earlier.status, later.status) {
-        (:missed_once(at), :second_call(call)) => some(min(at, call.at))
-        else => earlier.first_missed_at
-      }
-
-      later == Ticket { ..earlier, status: later.status, waited_seconds, first_missed_at }
-    })
-
-    kept_as_issued = tx.keeps_rule("a ticket's estimate and wait are never rewritten", as_issued)
-    proved require kept_as_issued
-
-    // After the clock is set back by more than that, there's no telling how long they've had.
-    had_time = tickets.all_changes(before.tickets, (_, _, is_now) => {
-      some(Ticket { status: :closed(:no_show), first_missed_at: some(at), .. }) =
-        is_now else return true
-      tx.now >= at + 2m or tx.now < at - 2m
-    })
-
-    kept_had_time = tx.keeps_rule("a no-show has had two minutes since their first miss", had_time)
-    proved require kept_had_time
-
+    guard_counters(before, after, edit tx)
+    guard_tickets(before, after, edit tx)
     guard_calls(before, after, edit tx)
     guard_hours(before, after, edit tx)
   }
 }
 
-fn guard_hours(before: State, after: State, edit tx: Tx) {
-  now = tx.now
-  issued_while_open = after.tickets.all_changes(before.tickets, (_, was, is_now) => {
-    (none, some(issued)) = (was, is_now) else return true
-    issued.appointment is not none or after.is_open(now)
+fn guard_counters(before: State, after: State, edit tx: Tx) {
+  own_counter = after.counters.all_changes(before.counters, (_, was, is_now) => {
+    counter = was else return true
+    roles.may_work(tx, counter.clerk)
+      or (tx.user_id == ""
+        and is_now is none
+        and before.midnight_due(tx.now) is some(midnight)
+        and counter.is_from_before(midnight))
   })
 
-  kept_issued_while_open =
-    tx.keeps_rule("no walk-in ticket is issued while we're closed", issued_while_open)
-  proved require kept_issued_while_open
+  tx.guard_rule("only its clerk, a manager or the end of its day changes a counter", own_counter)
 
-  booked_while_open = after.appointments.all_new_values(
-    before.appointments,
-    booked => booked.at,
-    at => after.is_open(at),
-  )
+  nobody_stranded = after.counters.all_changes(before.counters, (name, _, is_now) => {
+    is_now is not none or after.number_at(name) is none
+  })
 
-  kept_booked_while_open =
-    tx.keeps_rule("no booking is made for a time when we're closed", booked_while_open)
-  proved require kept_booked_while_open
+  kept_nobody_stranded = tx.keeps_rule("a counter doesn't close on a customer", nobody_stranded)
+  proved require kept_nobody_stranded
+}
+
+fn guard_tickets(before: State, after: State, edit tx: Tx) {
+  numbered_in_order = after.last_number >= before.last_number
+    and after.tickets.all_changes(before.tickets, (number, was, is_now) => {
+      is_now is not none and (was is not none or before.last_number < number <= after.last_number)
+    })
+
+  kept_numbered_in_order =
+    tx.keeps_rule("tickets are numbered in order, and never removed", numbered_in_order)
+  proved require kept_numbered_in_order
+
+  in_steps = after.tickets.all_changes(before.tickets, (_, was, is_now) => match (was, is_now) {
+    (some(earlier), some(later)) => ticket.is_step(earlier.status, later.status)
+    (none, some(issued)) => issued.status is :waiting
+    (_, none) => true
+  })
+
+  kept_in_steps = tx.keeps_rule("someone who misses a call gets exactly one more", in_steps)
+  proved require kept_in_steps
+
+  // Holders have no accounts, so a change that's made by one isn't theirs.
+  left_by_holder = tx.user_id == "" or after.tickets.all_changes(before.tickets, (_, _, is_now) => {
+    is_now?.status is not some(:closed(:left))
+  })
+
+  kept_left_by_holder = tx.keeps_rule("no account gives up a customer's ticket", left_by_holder)
+  proved require kept_left_by_holder
+
+  // A ticket gains its wait at the first call, and the time of its first miss at the second. Its
+  // id, errand, appointment, time of issue and estimate are never rewritten.
+  as_issued = after.tickets.all_changes(before.tickets, (_, was, is_now) => {
+    (some(earlier), some(later)) = (was, is_now) else return true
+    waited_seconds = if earlier.status is :waiting {
+      later.waited_seconds
+    } else {
+      earlier.waited_seconds
+    }
+
+    first_missed_at = match (earlier.status, later.status) {
+      (:missed_once(at), :second_call(call)) => some(min(at, call.at))
+      else => earlier.first_missed_at
+    }
+
+    later == Ticket { ..earlier, status: later.status, waited_seconds, first_missed_at }
+  })
+
+  kept_as_issued =
+    tx.keeps_rule("a ticket only changes its status, and gains its wait and first miss", as_issued)
+  proved require kept_as_issued
+
+  // After the clock is set back by more than that, there's no telling how long they've had.
+  had_time = after.tickets.all_changes(before.tickets, (_, _, is_now) => {
+    some(Ticket { status: :closed(:no_show), first_missed_at: some(at), .. }) =
+      is_now else return true
+    tx.now >= at + 2m or tx.now < at - 2m
+  })
+
+  kept_had_time = tx.keeps_rule("a no-show has had two minutes since their first miss", had_time)
+  proved require kept_had_time
 }
 
 // These hold each call to the stored rows, whichever route makes it and however it was chosen.
@@ -293,19 +285,14 @@ fn guard_calls(before: State, after: State, edit tx: Tx) {
 
   due_first = all_calls(before, after, (_, called, call) => {
     if called.appointment is not none { return true }
-    counter = after.counters.get(call.counter) else return true  // The first rule refuses that.
+
+    // `at_right_counter` refuses a call to a counter that isn't open.
+    counter = after.counters.get(call.counter) else return true
     not counter.errands.any(errand => after.has_due_holder(errand, call.at))
   })
 
   kept_due_first = tx.keeps_rule("a due appointment goes ahead of any walk-in", due_first)
   proved require kept_due_first
-
-  nobody_stranded = after.counters.all_changes(before.counters, (name, _, is_now) => {
-    is_now is not none or after.number_at(name) is none
-  })
-
-  kept_nobody_stranded = tx.keeps_rule("a counter doesn't close on a customer", nobody_stranded)
-  proved require kept_nobody_stranded
 }
 
 fn State.has_walk_in_before(self, number: Int, errand: Str) -> Bool {
@@ -346,4 +333,26 @@ fn all_calls(before: State, after: State, rule: fn(Int, Ticket, Call) -> Bool) -
     changed = is_now else return true
     rule(number, changed, changed.current_call() else return true)
   })
+}
+
+fn guard_hours(before: State, after: State, edit tx: Tx) {
+  now = tx.now
+  issued_while_open = after.tickets.all_changes(before.tickets, (_, was, is_now) => {
+    (none, some(issued)) = (was, is_now) else return true
+    issued.appointment is not none or after.is_open(now)
+  })
+
+  kept_issued_while_open =
+    tx.keeps_rule("no walk-in ticket is issued while we're closed", issued_while_open)
+  proved require kept_issued_while_open
+
+  booked_while_open = after.appointments.all_new_values(
+    before.appointments,
+    booked => booked.at,
+    at => after.is_open(at),
+  )
+
+  kept_booked_while_open =
+    tx.keeps_rule("no booking is made for a time when we're closed", booked_while_open)
+  proved require kept_booked_while_open
 }

@@ -79,13 +79,17 @@ test "no account gives up a customer's ticket" {
   expect not is_allowed(before, "ann", state => state.tickets.put(1, left))
 }
 
-test "a ticket's estimate and wait are never rewritten" {
+test "only a ticket's status changes once its wait is saved" {
   before = center([walk_in("a", status: :first_call(at_1))])
   served = walk_in("a", status: :closed(:served))
   expect is_allowed(before, "ann", state => state.tickets.put(1, served))
   for changed in [
     Ticket { ..served, estimated_seconds: 1 },
     Ticket { ..served, waited_seconds: 1 },
+    Ticket { ..served, id: "b" },
+    Ticket { ..served, errand: "passport" },
+    Ticket { ..served, appointment: start },
+    Ticket { ..served, issued_at: start - 1s },
   ] {
     expect not is_allowed(before, "ann", state => state.tickets.put(1, changed))
   }
