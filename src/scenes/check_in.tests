@@ -1,8 +1,8 @@
 import tasks
 import server/scenarios { move_clock }
 import ./steps {
-  book, book_at, call, called, check_in, march, miss, open, refusal, serve, status_of, take_ticket,
-  with_center, with_counter_at,
+  book, book_at, call, called, check_in, miss, open, refusal, serve, status_of, take_ticket,
+  tuesday, with_center, with_counter_at,
 }
 
 with scenarios
@@ -75,9 +75,9 @@ test "someone who is early is called by an idle counter, but can't lose their ti
 }
 
 test "clearing the queue uses up the booking of someone who is early" {
-  with_counter_at(march(2, "10:00"), center => {
+  with_counter_at(tuesday("10:00"), center => {
     _ = open(center.ann, "1", ["passport", "stamp"])
-    booked = book_at(center.ann, "passport", march(2, "10:30"))
+    booked = book_at(center.ann, "passport", tuesday("10:30"))
     ticket = check_in(center.kiosk, booked)
     expect center.manager.post("/queue/clear", "").int_at("turned_away") == 1
     expect status_of(ticket) == "turned_away"

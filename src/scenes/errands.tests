@@ -1,6 +1,6 @@
 import server/scenarios { anonymous, move_clock }
 import ./steps {
-  called, log_in, march, miss, offer, open, serve, set_clock, take_ticket, with_center,
+  called, log_in, march, miss, offer, open, serve, set_clock, take_ticket, tuesday, with_center,
   with_counter_at, with_hours, with_server,
 }
 
@@ -60,7 +60,7 @@ test "one late finish doesn't make the kiosk refuse people" {
 }
 
 test "an errand that really takes much longer than its guess is still learned" {
-  with_counter_at(march(2, "10:00"), center => {
+  with_counter_at(tuesday("10:00"), center => {
     _ = open(center.ann, "1", ["passport", "stamp"])
     for seconds in [240, 360, 480] {
       _ = take_ticket(center.kiosk, "stamp")

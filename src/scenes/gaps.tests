@@ -1,7 +1,7 @@
 import time
 import server/scenarios { move_clock }
 import ./steps {
-  book, book_at, call, called, check_in, march, open, serve, set_clock, take_ticket, with_center,
+  book, book_at, call, called, check_in, open, serve, set_clock, take_ticket, tuesday, with_center,
   with_counter_at,
 }
 
@@ -70,14 +70,14 @@ test "the gaps are measured by recent service times" {
 }
 
 test "a held counter that asks again gets someone who has come since, and fits" {
-  with_counter_at(march(2, "09:00"), center => {
+  with_counter_at(tuesday("09:00"), center => {
     _ = open(center.ann, "1", ["passport", "stamp"])
-    _ = book_at(center.ann, "passport", march(2, "09:09"))
+    _ = book_at(center.ann, "passport", tuesday("09:09"))
     long = take_ticket(center.kiosk, "passport")
     expect long.int_at("number") == 1 and long.int_at("estimated_wait_seconds") == 1140
-    expect time.parse(call(center.ann, "1").text_at("held_until")) == march(2, "09:09")
+    expect time.parse(call(center.ann, "1").text_at("held_until")) == tuesday("09:09")
 
-    set_clock(march(2, "09:01"))
+    set_clock(tuesday("09:01"))
     short = take_ticket(center.kiosk, "stamp")
     expect short.int_at("number") == 2 and short.int_at("estimated_wait_seconds") == 0
     expect called(center.ann, "1") == 2
@@ -85,16 +85,16 @@ test "a held counter that asks again gets someone who has come since, and fits" 
 }
 
 test "a holder who is seconds late waits for the walk-in who got their counter" {
-  with_counter_at(march(2, "09:55"), center => {
+  with_counter_at(tuesday("09:55"), center => {
     _ = open(center.ann, "1", ["passport", "stamp"])
-    booked = book_at(center.ann, "passport", march(2, "10:00"))
+    booked = book_at(center.ann, "passport", tuesday("10:00"))
     walk_in = take_ticket(center.kiosk, "passport")
     expect walk_in.int_at("number") == 1 and walk_in.int_at("estimated_wait_seconds") == 900
-    expect time.parse(call(center.ann, "1").text_at("held_until")) == march(2, "10:00")
+    expect time.parse(call(center.ann, "1").text_at("held_until")) == tuesday("10:00")
 
-    set_clock(march(2, "10:00"))
+    set_clock(tuesday("10:00"))
     expect called(center.ann, "1") == 1
-    set_clock(march(2, "10:00:05"))
+    set_clock(tuesday("10:00:05"))
     late = check_in(center.kiosk, booked)
     expect late.int_at("number") == 2 and late.int_at("place") == 1
     expect late.int_at("estimated_wait_seconds") == 595

@@ -1,28 +1,17 @@
 import tasks
-import server/scenarios { Reply, TestClient, anonymous, main_host, power_loss, start }
+import server/scenarios { Reply, TestClient, anonymous, power_loss, start }
 import ./steps {
-  Center, book_at, call, called, check_in, finish, look_up, march, miss, offer, office_hours, open,
-  recall, refusal, set_clock, set_up_center, status_of, take_ticket, with_server,
+  Center, after_a_miss, book_at, call, called, check_in, finish, look_up, miss, offer, office_hours,
+  open, recall, refusal, set_clock, status_of, take_ticket, tuesday,
 }
 
 with scenarios
 
-fn at(shown: Str) -> Moment { march(2, shown) }
-
-// At 10:00 that many walk-ins take tickets for passports, and Ann calls number 1 to counter 1. She
-// reports a miss at 10:00:30, and the scene begins at 10:01. The clock only moves when it's set.
-fn after_a_miss(walk_ins: Size, scene: fn(Center, [Reply])) {
-  with_server(() => {
-    main_host().set_clock_speed(0)
-    set_clock(at("10:00"))
-    center = set_up_center()
+// It's 10:01, half a minute after number 1's miss, and a visa takes 10 minutes.
+fn before_a_recall(walk_ins: Size, scene: fn(Center, [Reply])) {
+  after_a_miss(walk_ins, (center, tickets) => {
     expect offer(center.manager, "visa", 10).status() == 200
-    expect open(center.ann, "1", ["passport"]).status() == 200
-    tickets = List.filled_by(walk_ins, _ => take_ticket(center.kiosk, "passport"))
-    expect called(center.ann, "1") == 1
-    set_clock(at("10:00:30"))
-    expect miss(center.ann, "1", 1).text_at("status") == "missed_once"
-    set_clock(at("10:01"))
+    set_clock(tuesday("10:01"))
     scene(center, tickets)
   })
 }
@@ -49,12 +38,12 @@ fn expect_refused(center: Center, counter: Str, number: Int, code: Str) {
 }
 
 test "a recall is a second call that doesn't wait out the two minutes" {
-  after_a_miss(1, (center, _) => {
+  before_a_recall(1, (center, _) => {
     expect call(center.ann, "1").json_at("ticket") == "null"
     expect_recalled(center.ann, "1", 1)
     expect anonymous().get("/board").json_at("called") == `[{"number":1,"counter":"1"}]`
 
-    set_clock(at("10:07"))
+    set_clock(tuesday("10:07"))
     expect finish(center.ann, "1", 1).text_at("status") == "served"
     errands = anonymous().get("/errands")
     expect errands.text_at("errands.0.errand") == "passport"
@@ -64,7 +53,7 @@ test "a recall is a second call that doesn't wait out the two minutes" {
 }
 
 test "a recall goes ahead of other walk-ins, whose waits then allow for it" {
-  after_a_miss(3, (center, tickets) => {
+  before_a_recall(3, (center, tickets) => {
     expect_recalled(center.ann, "1", 1)
     seen = tickets[1..].map(ticket => look_up(ticket))
     expect seen.map(each => each.int_at("place")) == [1, 2]
@@ -73,18 +62,18 @@ test "a recall goes ahead of other walk-ins, whose waits then allow for it" {
 }
 
 test "someone who misses a recall gets no third call" {
-  after_a_miss(1, (center, _) => {
+  before_a_recall(1, (center, _) => {
     expect_recalled(center.ann, "1", 1)
-    set_clock(at("10:02:30"))
+    set_clock(tuesday("10:02:30"))
     expect miss(center.ann, "1", 1).text_at("status") == "no_show"
     expect_refused(center, "1", 1, "not_missed")
-    set_clock(at("10:20"))
+    set_clock(tuesday("10:20"))
     expect call(center.ann, "1").json_at("ticket") == "null"
   })
 }
 
 test "any free counter that handles the errand can recall" {
-  after_a_miss(2, (center, tickets) => {
+  before_a_recall(2, (center, tickets) => {
     _ = open(center.bo, "2", ["passport"])
     _ = open(center.bo, "3", ["visa"])
     expect called(center.ann, "1") == 2
@@ -96,7 +85,7 @@ test "any free counter that handles the errand can recall" {
 }
 
 test "only someone who is owed a second call can be recalled" {
-  after_a_miss(2, (center, tickets) => {
+  before_a_recall(2, (center, tickets) => {
     for number in [2, 99, 0, -1, Int.max_value()] {
       expect_refused(center, "1", number, "not_missed")
     }
@@ -108,7 +97,7 @@ test "only someone who is owed a second call can be recalled" {
 }
 
 test "whoever may call at a counter may recall there, even after the two minutes" {
-  after_a_miss(1, (center, _) => {
+  before_a_recall(1, (center, _) => {
     expect recall(anonymous(), "1", 1).status() == 401
     expect recall(center.kiosk, "1", 1).status() == 403
     expect refusal(recall(center.bo, "1", 1)) == "403 not_your_counter"
@@ -116,24 +105,24 @@ test "whoever may call at a counter may recall there, even after the two minutes
     empty = center.ann.post("/counters/1/recall", `{}`)
     expect empty.status() == 400 and empty.body == center.ann.post("/counters/1/miss", `{}`).body
 
-    set_clock(at("10:20"))
+    set_clock(tuesday("10:20"))
     expect_recalled(center.manager, "1", 1)
   })
 }
 
 test "a recall ignores the hours" {
-  after_a_miss(1, (center, _) => {
+  before_a_recall(1, (center, _) => {
     hours = office_hours(`{"2027-03-02":{"open":"09:00","close":"10:01"}}`)
     expect center.manager.put("/hours", hours).status() == 200
-    set_clock(at("10:01:30"))
+    set_clock(tuesday("10:01:30"))
     expect refusal(take_ticket(center.kiosk, "passport")) == "409 closed"
     expect_recalled(center.ann, "1", 1)
   })
 }
 
 test "an appointment's ticket can't be recalled" {
-  after_a_miss(1, (center, _) => {
-    _ = check_in(center.kiosk, book_at(center.ann, "passport", at(each("10:01", "10:30"))))
+  before_a_recall(1, (center, _) => {
+    _ = check_in(center.kiosk, book_at(center.ann, "passport", tuesday(each("10:01", "10:30"))))
     expect miss(center.ann, "1", called(center.ann, "1")).int_at("number") == 2
     expect_refused(center, "1", 2, "not_missed")
   })
@@ -141,10 +130,10 @@ test "an appointment's ticket can't be recalled" {
 
 test "a due appointment goes ahead of a recall, even if it has missed a call or has another counter" {
   has_missed = each(false, true)
-  after_a_miss(1, (center, _) => {
+  before_a_recall(1, (center, _) => {
     _ = open(center.ann, "1", ["passport", "visa"])
     _ = open(center.bo, "2", ["visa"])
-    _ = check_in(center.kiosk, book_at(center.ann, "visa", at("10:01")))
+    _ = check_in(center.kiosk, book_at(center.ann, "visa", tuesday("10:01")))
     if has_missed {
       expect miss(center.bo, "2", called(center.bo, "2")).status() == 200
     }
@@ -157,8 +146,8 @@ test "a due appointment goes ahead of a recall, even if it has missed a call or 
 
 test "a recall doesn't keep a counter from an appointment that needs it" {
   is_checked_in = each(false, true)
-  after_a_miss(1, (center, _) => {
-    booked = book_at(center.ann, "passport", at("10:11") - 1ms)
+  before_a_recall(1, (center, _) => {
+    booked = book_at(center.ann, "passport", tuesday("10:11") - 1ms)
     if is_checked_in { expect check_in(center.kiosk, booked).status() == 201 }
     expect_refused(center, "1", 1, "counter_needed")
     _ = open(center.bo, "2", ["passport"])
@@ -168,19 +157,19 @@ test "a recall doesn't keep a counter from an appointment that needs it" {
 
 test "an appointment doesn't stop a recall if it's just late enough, for another errand, or absent" {
   (errand, shown) = each(("passport", "10:11"), ("visa", "10:05"), ("passport", "10:01"))
-  after_a_miss(1, (center, _) => {
-    expect book_at(center.ann, errand, at(shown)).status() == 201
+  before_a_recall(1, (center, _) => {
+    expect book_at(center.ann, errand, tuesday(shown)).status() == 201
     expect_recalled(center.ann, "1", 1)
   })
 }
 
 test "a recall gets the first refusal that fits, and the second call still comes" {
-  after_a_miss(2, (center, tickets) => {
+  before_a_recall(2, (center, tickets) => {
     expect called(center.ann, "1") == 2
     _ = open(center.bo, "2", ["visa"])
     _ = open(center.bo, "3", ["passport", "visa"])
-    _ = check_in(center.kiosk, book_at(center.ann, "visa", at("10:01")))
-    _ = book_at(center.ann, "passport", at("10:02"))
+    _ = check_in(center.kiosk, book_at(center.ann, "visa", tuesday("10:01")))
+    _ = book_at(center.ann, "passport", tuesday("10:02"))
 
     expect_refused(center, "1", 99, "counter_busy")
     expect_refused(center, "2", 2, "not_missed")
@@ -189,17 +178,17 @@ test "a recall gets the first refusal that fits, and the second call still comes
     expect called(center.bo, "2") == 3
     expect_refused(center, "3", 1, "counter_needed")
 
-    set_clock(at("10:02:30") - 1ms)
+    set_clock(tuesday("10:02:30") - 1ms)
     expect call(center.bo, "3").json_at("ticket") == "null"
-    set_clock(at("10:02:30"))
+    set_clock(tuesday("10:02:30"))
     expect called(center.bo, "3") == 1 and status_of(tickets[0]) == "called_again"
   })
 }
 
 test "clerks who recall and call at the same time give just one second call" {
-  after_a_miss(1, (center, tickets) => {
+  before_a_recall(1, (center, tickets) => {
     for counter in ["2", "3"] { _ = open(center.bo, counter, ["passport"]) }
-    set_clock(at("10:03"))
+    set_clock(tuesday("10:03"))
     replies = simulate(only: [], () => tasks.map_index(4, i => match i {
       0 | 1 => recall(center.ann, "1", 1)
       2 => recall(center.bo, "2", 1)
@@ -214,14 +203,14 @@ test "clerks who recall and call at the same time give just one second call" {
 }
 
 test "a recall outlasts a power loss, and is safe to retry" {
-  after_a_miss(1, (center, tickets) => {
+  before_a_recall(1, (center, tickets) => {
     ann = center.ann.with_header("Idempotency-Key", "recall-1")
     expect_recalled(ann, "1", 1)
     power_loss()
     start([])
     expect status_of(tickets[0]) == "called_again"
 
-    set_clock(at("10:02:30"))
+    set_clock(tuesday("10:02:30"))
     expect miss(center.ann, "1", 1).text_at("status") == "no_show"
     expect_recalled(ann, "1", 1)  // This is the first reply again.
     expect status_of(tickets[0]) == "no_show"

@@ -1,26 +1,17 @@
 import time
 import server/scenarios { Reply, anonymous, start }
 import ./steps {
-  Center, book_at, call, called, finish, look_up, march, miss, offer, open, recall, refusal, serve,
-  set_clock, status_of, take_ticket, take_ticket_anyway, with_counter_at, with_hours,
+  Center, after_a_call, book_at, call, called, finish, look_up, march, miss, offer, open, recall,
+  refusal, serve, set_clock, status_of, take_ticket, take_ticket_anyway, tuesday, with_counter_at,
+  with_hours,
 }
 
 with scenarios
 
-fn at(shown: Str) -> Moment { march(2, shown) }
 fn wait_on(ticket: Reply) -> Int? { ticket.json_at("estimated_wait_seconds").to_int() }
 
 // Whether counter 1 is stalled, as JSON.
 fn stalled(center: Center) -> Text { center.bo.get("/counters").json_at("counters.0.stalled") }
-
-// At 10:00 numbers 1 and 2 are taken, and Ann calls number 1. The scene is given number 2's ticket.
-fn after_a_call(scene: fn(Center, Reply)) {
-  with_counter_at(at("10:00"), center => {
-    tickets = [1, 2].map(_ => take_ticket(center.kiosk, "passport"))
-    expect called(center.ann, "1") == 1
-    scene(center, tickets[1])
-  })
-}
 
 test "a counter that was left overnight isn't counted on until it's finished" {
   with_hours(center => {
@@ -28,18 +19,18 @@ test "a counter that was left overnight isn't counted on until it's finished" {
     _ = take_ticket(center.kiosk, "passport")
     expect called(center.ann, "1") == 1
 
-    set_clock(at("09:00"))
+    set_clock(tuesday("09:00"))
     expect anonymous().get("/board").json_at("called") == `[{"number":1,"counter":"1"}]`
     expect refusal(take_ticket(center.kiosk, "passport")) == "409 no_counter"
     expect stalled(center) == "true"
     ticket = take_ticket_anyway(center.kiosk, "passport")
     expect ticket.int_at("number") == 2 and wait_on(ticket) is none
 
-    expect book_at(center.bo, "passport", at("09:02")).status() == 201
+    expect book_at(center.bo, "passport", tuesday("09:02")).status() == 201
     _ = open(center.bo, "2", ["passport"])
     held = call(center.bo, "2")
     expect held.json_at("ticket") == "null"
-    expect time.parse(held.text_at("held_until")) == at("09:02")
+    expect time.parse(held.text_at("held_until")) == tuesday("09:02")
     expect wait_on(look_up(ticket)) == 720
 
     expect finish(center.manager, "1", 1).status() == 200
@@ -50,36 +41,36 @@ test "a counter that was left overnight isn't counted on until it's finished" {
 }
 
 test "a counter is stalled from just over an hour past the expected time, until a miss" {
-  after_a_call((center, second) => {
-    set_clock(at("11:10"))
-    expect wait_on(look_up(second)) == 60
+  after_a_call(2, (center, tickets) => {
+    set_clock(tuesday("11:10"))
+    expect wait_on(look_up(tickets[1])) == 60
     expect stalled(center) == "false"
 
-    set_clock(at("11:10") + each(1ms, 1s))
+    set_clock(tuesday("11:10") + each(1ms, 1s))
     expect stalled(center) == "true"
-    expect look_up(second).int_at("place") == 1 and wait_on(look_up(second)) is none
+    expect look_up(tickets[1]).int_at("place") == 1 and wait_on(look_up(tickets[1])) is none
     third = take_ticket(center.kiosk, "passport")
     expect third.int_at("number") == 3 and wait_on(third) is none
 
-    set_clock(at("11:11"))
+    set_clock(tuesday("11:11"))
     expect miss(center.ann, "1", 1).text_at("status") == "missed_once"
-    expect wait_on(look_up(second)) == 0
+    expect wait_on(look_up(tickets[1])) == 0
 
     // The second call is a new service.
-    set_clock(at("11:13"))
+    set_clock(tuesday("11:13"))
     expect called(center.ann, "1") == 1 and stalled(center) == "false"
   })
 }
 
 test "a stalled counter stays so when its errand is expected to take longer" {
   is_learned = each(false, true)
-  after_a_call((center, _) => {
+  after_a_call(2, (center, _) => {
     third = take_ticket(center.kiosk, "passport")
     _ = open(center.bo, "2", ["passport"])
-    set_clock(at("10:45"))
+    set_clock(tuesday("10:45"))
     expect serve(center.bo, "2", if is_learned { 30m } else { 10m }) == 2
     expect center.bo.delete("/counters/2").status() == 204
-    set_clock(at("11:15"))
+    set_clock(tuesday("11:15"))
     if not is_learned { expect offer(center.manager, "passport", 20).status() == 200 }
     expect anonymous().get("/errands").int_at("errands.0.expected_seconds") == 1200
 
@@ -92,19 +83,19 @@ test "a stalled counter stays so when its errand is expected to take longer" {
 }
 
 test "a recall doesn't leave an appointment to a stalled counter" {
-  after_a_call((center, second) => {
+  after_a_call(2, (center, tickets) => {
     _ = open(center.bo, "2", ["passport"])
-    set_clock(at("12:00"))
+    set_clock(tuesday("12:00"))
     _ = miss(center.bo, "2", called(center.bo, "2"))
-    _ = book_at(center.bo, "passport", at("12:02"))
+    _ = book_at(center.bo, "passport", tuesday("12:02"))
     expect refusal(recall(center.bo, "2", 2)) == "409 counter_needed"
-    expect status_of(second) == "missed_once"
+    expect status_of(tickets[1]) == "missed_once"
   })
 }
 
 test "a stalled counter is worked as before, and keeps its errands from being withdrawn" {
-  after_a_call((center, _) => {
-    set_clock(at("12:00"))
+  after_a_call(2, (center, _) => {
+    set_clock(tuesday("12:00"))
     expect open(center.ann, "1", ["passport", "stamp"]).status() == 200
     expect refusal(call(center.ann, "1")) == "409 counter_busy"
     expect refusal(recall(center.ann, "1", 2)) == "409 counter_busy"
@@ -116,12 +107,12 @@ test "a stalled counter is worked as before, and keeps its errands from being wi
 }
 
 test "a shorter expected time can stall a counter, and putting it back doesn't end that" {
-  with_counter_at(at("10:00"), center => {
+  with_counter_at(tuesday("10:00"), center => {
     _ = open(center.ann, "1", ["passport", "stamp"])
     expect offer(center.manager, "passport", 60).status() == 200
     tickets = [1, 2].map(_ => take_ticket(center.kiosk, "passport"))
     expect called(center.ann, "1") == 1
-    set_clock(at("11:30"))
+    set_clock(tuesday("11:30"))
     expect stalled(center) == "false" and wait_on(look_up(tickets[1])) == 60
 
     for minutes in [10, 60] {
@@ -132,11 +123,11 @@ test "a shorter expected time can stall a counter, and putting it back doesn't e
 }
 
 test "setting the clock back can end a stall" {
-  after_a_call((center, second) => {
+  after_a_call(2, (center, tickets) => {
     _ = open(center.ann, "1", ["passport", "stamp"])
-    set_clock(at("11:15"))
-    expect stalled(center) == "true" and wait_on(look_up(second)) is none
-    set_clock(at("11:05"))
-    expect stalled(center) == "false" and wait_on(look_up(second)) == 60
+    set_clock(tuesday("11:15"))
+    expect stalled(center) == "true" and wait_on(look_up(tickets[1])) is none
+    set_clock(tuesday("11:05"))
+    expect stalled(center) == "false" and wait_on(look_up(tickets[1])) == 60
   })
 }

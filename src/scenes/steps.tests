@@ -123,20 +123,10 @@ pub fn march(day: Int, shown: Str) -> Moment {
   date.at(time.TimeOfDay.parse(shown) else panic("that's a time")) - 1h
 }
 
-pub fn set_clock(to: Moment) { move_clock(to - from_now(0s)) }
+// A time on Tuesday the 2nd, which is when most scenes take place.
+pub fn tuesday(shown: Str) -> Moment { march(2, shown) }
 
-// A center with office hours, where Ann opens counter 1 for passports at 08:00 on Monday. Its clock
-// only moves when it's set.
-pub fn with_hours(scene: fn(Center)) {
-  with_server(() => {
-    main_host().set_clock_speed(0)
-    set_clock(march(1, "08:00"))
-    center = set_up_center()
-    expect center.manager.put("/hours", office_hours()).status() == 200
-    expect open(center.ann, "1", ["passport"]).status() == 200
-    scene(center)
-  })
-}
+pub fn set_clock(to: Moment) { move_clock(to - from_now(0s)) }
 
 // A center with no hours, where Ann opens counter 1 for passports at that time. Its clock only
 // moves when it's set.
@@ -147,5 +137,32 @@ pub fn with_counter_at(start: Moment, scene: fn(Center)) {
     center = set_up_center()
     expect open(center.ann, "1", ["passport"]).status() == 200
     scene(center)
+  })
+}
+
+// Such a center at 08:00 on Monday, with office hours.
+pub fn with_hours(scene: fn(Center)) {
+  with_counter_at(march(1, "08:00"), center => {
+    expect center.manager.put("/hours", office_hours()).status() == 200
+    scene(center)
+  })
+}
+
+// At 10:00 on Tuesday that many walk-ins take tickets for passports, and Ann calls number 1. The
+// scene is given their tickets.
+pub fn after_a_call(walk_ins: Size, scene: fn(Center, [Reply])) {
+  with_counter_at(tuesday("10:00"), center => {
+    tickets = List.filled_by(walk_ins, _ => take_ticket(center.kiosk, "passport"))
+    expect called(center.ann, "1") == 1
+    scene(center, tickets)
+  })
+}
+
+// After that call, she reports a miss at 10:00:30.
+pub fn after_a_miss(walk_ins: Size, scene: fn(Center, [Reply])) {
+  after_a_call(walk_ins, (center, tickets) => {
+    set_clock(tuesday("10:00:30"))
+    expect miss(center.ann, "1", 1).text_at("status") == "missed_once"
+    scene(center, tickets)
   })
 }
