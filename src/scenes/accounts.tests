@@ -1,5 +1,5 @@
 import server/scenarios { anonymous, as_user }
-import ./steps { add_account, hire, log_in, offer, with_server }
+import ./steps { add_account, hire, log_in, offer, try_login, with_server }
 
 with scenarios
 
@@ -35,9 +35,8 @@ test "a new password replaces the one that the manager knows" {
     clerk = hire(log_in("admin"), "carl", "clerk")
     change = `{"old_password":"carl password","new_password":"only carl knows"}`
     expect clerk.post("/password", change).status() == 200
-    expect anonymous().post("/login", `{"name":"carl","password":"carl password"}`).status() == 401
-    expect anonymous().post("/login", `{"name":"carl","password":"only carl knows"}`).status()
-      == 200
+    expect try_login("carl", "carl password").status() == 401
+    expect try_login("carl", "only carl knows").status() == 200
   })
 }
 

@@ -1,8 +1,7 @@
-import json
 import server/members
 import server/saved_state
-import server/scenarios { Reply, TestClient, anonymous, move_clock, run_command, start }
-import ./steps { add_account, hire, log_in, open, offer, refusal }
+import server/scenarios { Reply, TestClient, move_clock, run_command, start }
+import ./steps { add_account, hire, log_in, offer, open, refusal, try_login }
 import ../main
 import ../state { database }
 
@@ -37,10 +36,6 @@ fn with_saved_admins(names: [Text], scene: fn()) {
 
     scene()
   })
-}
-
-fn try_login(name: Str, password: Str) -> Reply {
-  anonymous().post("/login", json.object().put("name", name).put("password", password).finish())
 }
 
 fn id_of(name: Str) -> Text { try_login(name, "{name} password").text_at("id") }

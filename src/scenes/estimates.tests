@@ -1,25 +1,24 @@
 import server/scenarios { Reply, anonymous, move_clock }
-import ./steps { book, called, check_in, look_up, miss, open, take_ticket, with_center }
+import ./steps { book, called, check_in, look_up, miss, open, take_ticket, wait_on, with_center }
 
 with scenarios
 
 // A ticket's place, and its estimated wait in minutes. Each request takes a few milliseconds.
-fn prospect(ticket: Reply) -> (Int, Int?) {
-  seconds = ticket.json_at("estimated_wait_seconds").to_int()
-  (ticket.int_at("place"), seconds.map(n => (n + 1) / 60))
+fn place_and_minutes(ticket: Reply) -> (Int, Int?) {
+  (ticket.int_at("place"), wait_on(ticket).map(seconds => (seconds + 1) / 60))
 }
 
 test "a ticket has a place at once, and an estimate once a counter handles its errand" {
   with_center(center => {
     tickets = ["passport", "stamp", "passport"].map(errand => take_ticket(center.kiosk, errand))
-    expect tickets.map(ticket => prospect(ticket)) == [(1, none), (1, none), (2, none)]
+    expect tickets.map(ticket => place_and_minutes(ticket)) == [(1, none), (1, none), (2, none)]
 
     _ = open(center.ann, "1", ["passport"])
-    expect tickets.map(ticket => prospect(look_up(ticket))) == [(1, 0), (1, none), (2, 10)]
+    expect tickets.map(ticket => place_and_minutes(look_up(ticket))) == [(1, 0), (1, none), (2, 10)]
     _ = open(center.ann, "1", ["passport", "stamp"])
-    expect tickets.map(ticket => prospect(look_up(ticket))) == [(1, 0), (1, 10), (2, 12)]
+    expect tickets.map(ticket => place_and_minutes(look_up(ticket))) == [(1, 0), (1, 10), (2, 12)]
     _ = open(center.bo, "2", ["passport"])
-    expect tickets.map(ticket => prospect(look_up(ticket))) == [(1, 0), (1, 0), (2, 2)]
+    expect tickets.map(ticket => place_and_minutes(look_up(ticket))) == [(1, 0), (1, 0), (2, 2)]
   })
 }
 
@@ -30,9 +29,9 @@ test "an estimate counts down with the service in progress, but not to nothing" 
     _ = called(center.ann, "1")
     expect look_up(first).json_at("place") == "null"
     move_clock(4m)
-    expect prospect(look_up(second)) == (1, 6)
+    expect place_and_minutes(look_up(second)) == (1, 6)
     move_clock(20m)
-    expect prospect(look_up(second)) == (1, 1)
+    expect place_and_minutes(look_up(second)) == (1, 1)
   })
 }
 
@@ -40,13 +39,13 @@ test "an estimate allows for bookings, and for the gap that's too short before o
   with_center(center => {
     _ = open(center.ann, "1", ["passport"])
     booked = book(center.ann, "passport", 15m)
-    expect prospect(take_ticket(center.kiosk, "passport")) == (1, 0)
+    expect place_and_minutes(take_ticket(center.kiosk, "passport")) == (1, 0)
     second = take_ticket(center.kiosk, "passport")
-    expect prospect(second) == (2, 25)
+    expect place_and_minutes(second) == (2, 25)
 
     // Once they're here, they can be called early, and they take a place.
-    expect prospect(check_in(center.kiosk, booked)) == (2, 10)
-    expect prospect(look_up(second)) == (3, 20)
+    expect place_and_minutes(check_in(center.kiosk, booked)) == (2, 10)
+    expect place_and_minutes(look_up(second)) == (3, 20)
   })
 }
 
@@ -70,10 +69,10 @@ test "there's no estimate beyond a day" {
     _ = steps.offer(center.manager, "exam", 240)
     _ = open(center.ann, "1", ["exam"])
     for i in 0..7 {
-      expect prospect(take_ticket(center.kiosk, "exam")) == (i + 1, i * 240)
+      expect place_and_minutes(take_ticket(center.kiosk, "exam")) == (i + 1, i * 240)
     }
 
-    expect prospect(take_ticket(center.kiosk, "exam")) == (8, none)
+    expect place_and_minutes(take_ticket(center.kiosk, "exam")) == (8, none)
   })
 }
 
@@ -98,6 +97,6 @@ test "a service isn't expected to take longer because the clock is set back" {
     _ = take_ticket(center.kiosk, "passport")
     _ = called(center.ann, "1")
     move_clock(-1h)
-    expect prospect(take_ticket(center.kiosk, "passport")) == (1, 10)
+    expect place_and_minutes(take_ticket(center.kiosk, "passport")) == (1, 10)
   })
 }

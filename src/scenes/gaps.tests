@@ -1,8 +1,8 @@
 import time
 import server/scenarios { move_clock }
 import ./steps {
-  book, book_at, call, called, check_in, open, serve, set_clock, take_ticket, tuesday, with_center,
-  with_counter_at,
+  book, book_at, call, called, check_in, open, serve, set_clock, take_ticket, tuesday, wait_on,
+  with_center, with_counter_at,
 }
 
 with scenarios
@@ -74,12 +74,12 @@ test "a held counter that asks again gets someone who has come since, and fits" 
     _ = open(center.ann, "1", ["passport", "stamp"])
     _ = book_at(center.ann, "passport", tuesday("09:09"))
     long = take_ticket(center.kiosk, "passport")
-    expect long.int_at("number") == 1 and long.int_at("estimated_wait_seconds") == 1140
+    expect long.int_at("number") == 1 and wait_on(long) == 1140
     expect time.parse(call(center.ann, "1").text_at("held_until")) == tuesday("09:09")
 
     set_clock(tuesday("09:01"))
     short = take_ticket(center.kiosk, "stamp")
-    expect short.int_at("number") == 2 and short.int_at("estimated_wait_seconds") == 0
+    expect short.int_at("number") == 2 and wait_on(short) == 0
     expect called(center.ann, "1") == 2
   })
 }
@@ -89,7 +89,7 @@ test "a holder who is seconds late waits for the walk-in who got their counter" 
     _ = open(center.ann, "1", ["passport", "stamp"])
     booked = book_at(center.ann, "passport", tuesday("10:00"))
     walk_in = take_ticket(center.kiosk, "passport")
-    expect walk_in.int_at("number") == 1 and walk_in.int_at("estimated_wait_seconds") == 900
+    expect walk_in.int_at("number") == 1 and wait_on(walk_in) == 900
     expect time.parse(call(center.ann, "1").text_at("held_until")) == tuesday("10:00")
 
     set_clock(tuesday("10:00"))
@@ -97,6 +97,6 @@ test "a holder who is seconds late waits for the walk-in who got their counter" 
     set_clock(tuesday("10:00:05"))
     late = check_in(center.kiosk, booked)
     expect late.int_at("number") == 2 and late.int_at("place") == 1
-    expect late.int_at("estimated_wait_seconds") == 595
+    expect wait_on(late) == 595
   })
 }

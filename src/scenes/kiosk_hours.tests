@@ -2,14 +2,14 @@ import tasks
 import server/scenarios { Reply, anonymous }
 import ./steps {
   book_at, called, check_in, march, offer, open, refusal, set_clock, take_ticket,
-  take_ticket_anyway, with_hours,
+  take_ticket_anyway, wait_on, with_hours,
 }
 
 with scenarios
 
 // A new ticket's number, place and wait in seconds.
-fn printed(ticket: Reply) -> (Int, Int, Int) {
-  (ticket.int_at("number"), ticket.int_at("place"), ticket.int_at("estimated_wait_seconds"))
+fn printed(ticket: Reply) -> (Int, Int, Int?) {
+  (ticket.int_at("number"), ticket.int_at("place"), wait_on(ticket))
 }
 
 test "no walk-in gets a ticket while we're closed, but the line is still served" {
@@ -58,7 +58,7 @@ test "so is a ticket that no open counter handles" {
     expect refusal(take_ticket(center.kiosk, "passport")) == "409 no_counter"
 
     ticket = take_ticket_anyway(center.kiosk, "passport")
-    expect ticket.int_at("number") == 1 and ticket.json_at("estimated_wait_seconds") == "null"
+    expect ticket.int_at("number") == 1 and wait_on(ticket) is none
   })
 }
 
@@ -68,7 +68,7 @@ test "a ticket that's too far back for an estimate is unlikely today" {
     _ = offer(center.manager, "passport", 240)
     for _ in 0..7 { _ = take_ticket_anyway(center.kiosk, "passport") }
     expect refusal(take_ticket(center.kiosk, "passport")) == "409 unlikely_today"
-    expect take_ticket_anyway(center.kiosk, "passport").json_at("estimated_wait_seconds") == "null"
+    expect wait_on(take_ticket_anyway(center.kiosk, "passport")) is none
   })
 }
 
@@ -85,7 +85,7 @@ test "of walk-ins who come together, only as many as fit get tickets" {
     replies =
       simulate(only: [], () => tasks.map_index(4, _ => take_ticket(center.kiosk, "passport")))
     issued = replies.filter(reply => reply.status() == 201).map(reply => printed(reply))
-    expect issued.sorted() == [(1, 1, 0), (2, 2, 600)]
+    expect issued.sorted_by(each => each.0) == [(1, 1, 0), (2, 2, 600)]
     expect replies.count(reply => reply.contains("unlikely_today")) == 2
   })
 }

@@ -1,6 +1,5 @@
 // Each test plays one scene in two worlds that differ in a secret, and has outsiders try every
 // route.
-import json
 import server/scenarios {
   Reply, TestClient, anonymous, checkpoint, fill_in_path, main_host, served_routes, start,
 }
@@ -23,11 +22,6 @@ fn busy_center() -> Center {
   center
 }
 
-fn book_for(clerk: TestClient, name: Str, at: Moment) -> Reply {
-  booking = json.object().put("errand", "passport").put("at", "{at}").put("name", name)
-  clerk.post("/appointments", booking.finish())
-}
-
 test "only clerks can tell whose name a booking is in" {
   is_checked_in = each(false, true)
   two_worlds.run(with_server, worlds => {
@@ -36,8 +30,8 @@ test "only clerks can tell whose name a booking is in" {
     booked = worlds.secretly_either(
       owner: center.ann,
       outsiders: [center.kiosk, anonymous()],
-      () => book_for(center.ann, "Ada", at),
-      () => book_for(center.ann, "Zoe Okafor", at),
+      () => book_at(center.ann, "passport", at, name: "Ada"),
+      () => book_at(center.ann, "passport", at, name: "Zoe Okafor"),
     )
 
     if is_checked_in { expect check_in(center.kiosk, booked).status() == 201 }

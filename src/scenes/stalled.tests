@@ -1,14 +1,12 @@
 import time
-import server/scenarios { Reply, anonymous, start }
+import server/scenarios { anonymous, start }
 import ./steps {
   Center, after_a_call, book_at, call, called, finish, look_up, march, miss, offer, open, recall,
-  refusal, serve, set_clock, status_of, take_ticket, take_ticket_anyway, tuesday, with_counter_at,
-  with_hours,
+  refusal, serve, set_clock, status_of, take_ticket, take_ticket_anyway, tuesday, wait_on,
+  with_counter_at, with_hours,
 }
 
 with scenarios
-
-fn wait_on(ticket: Reply) -> Int? { ticket.json_at("estimated_wait_seconds").to_int() }
 
 // Whether counter 1 is stalled, as JSON.
 fn stalled(center: Center) -> Text { center.bo.get("/counters").json_at("counters.0.stalled") }

@@ -8,9 +8,12 @@ pub fn with_server(scene: fn()) {
   scenarios.run(main.main, settings: ["ADMIN_NAME=admin", "ADMIN_PASSWORD=admin password"], scene)
 }
 
+pub fn try_login(name: Str, password: Str) -> Reply {
+  anonymous().post("/login", json.object().put("name", name).put("password", password).finish())
+}
+
 pub fn log_in(name: Str) -> TestClient {
-  login = json.object().put("name", name).put("password", "{name} password").finish()
-  as_user(name).with_login(anonymous().post("/login", login))
+  as_user(name).with_login(try_login(name, "{name} password"))
 }
 
 pub fn offer(manager: TestClient, errand: Str, minutes: Int) -> Reply {
@@ -60,6 +63,11 @@ pub fn refusal(reply: Reply) -> Text { "{reply.status()} {reply.text_at("error")
 // What the holder of a ticket sees now.
 pub fn look_up(ticket: Reply) -> Reply { anonymous().get("/tickets/{ticket.text_at("id")}") }
 
+// The estimate that a ticket shows, in seconds.
+pub fn wait_on(ticket: Reply) -> Int? {
+  json.decode<Int?>(ticket.json_at("estimated_wait_seconds"))
+}
+
 pub fn status_of(ticket: Reply) -> Text { look_up(ticket).text_at("status") }
 
 pub fn open(clerk: TestClient, counter: Str, errands: List<Text>) -> Reply {
@@ -100,8 +108,8 @@ pub fn book(clerk: TestClient, errand: Str, delay: Duration) -> Reply {
   book_at(clerk, errand, from_now(delay))
 }
 
-pub fn book_at(clerk: TestClient, errand: Str, at: Moment) -> Reply {
-  booking = json.object().put("errand", errand).put("at", "{at}").put("name", "Lee")
+pub fn book_at(clerk: TestClient, errand: Str, at: Moment, name: Str = "Lee") -> Reply {
+  booking = json.object().put("errand", errand).put("at", "{at}").put("name", name)
   clerk.post("/appointments", booking.finish())
 }
 
