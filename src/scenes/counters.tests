@@ -1,5 +1,5 @@
 import server/scenarios
-import ./steps { open, with_center }
+import ./steps { called, finish, open, take_ticket, with_center }
 
 with scenarios
 
@@ -31,5 +31,20 @@ test "at most 50 counters are open" {
   with_center(center => {
     for i in 0..50 { expect open(center.ann, "{i}", ["stamp"]).status() == 200 }
     expect open(center.ann, "more", ["stamp"]).status() == 409
+  })
+}
+
+test "a removed clerk's counter closes, unless a manager has to finish its customer" {
+  with_center(center => {
+    _ = take_ticket(center.kiosk, "stamp")
+    clerk = open(center.ann, "1", ["stamp"]).text_at("clerk")
+    _ = open(center.ann, "2", ["stamp"])
+    _ = open(center.bo, "3", ["stamp"])
+    number = called(center.ann, "2")
+    expect center.manager.delete("/accounts/{clerk}").status() == 204
+
+    counters = center.bo.get("/counters")
+    expect counters.int_at("counters.size") == 2 and counters.text_at("counters.0.counter") == "2"
+    expect finish(center.manager, "2", number).status() == 200
   })
 }

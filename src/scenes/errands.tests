@@ -1,7 +1,7 @@
 import server/scenarios { anonymous, move_clock }
 import ./steps {
-  called, log_in, march, miss, offer, open, serve, set_clock, take_ticket, tuesday, with_center,
-  with_counter_at, with_hours, with_server,
+  book, called, finish, log_in, march, miss, offer, open, serve, set_clock, take_ticket, tuesday,
+  with_center, with_counter_at, with_hours, with_server,
 }
 
 with scenarios
@@ -67,5 +67,38 @@ test "an errand that really takes much longer than its guess is still learned" {
       _ = serve(center.ann, "1", 10m)
       expect anonymous().get("/errands").int_at("errands.1.expected_seconds") == seconds
     }
+  })
+}
+
+test "an errand is withdrawn only once no counter, ticket or booking needs it" {
+  with_center(center => {
+    _ = open(center.ann, "1", ["stamp"])
+    expect center.manager.delete("/errands/stamp").status() == 409
+
+    _ = take_ticket(center.kiosk, "stamp")
+    _ = open(center.ann, "1", ["passport"])
+    expect center.manager.delete("/errands/stamp").status() == 409
+
+    _ = open(center.ann, "1", ["stamp"])
+    number = called(center.ann, "1")
+    _ = open(center.ann, "1", ["passport"])
+    expect center.manager.delete("/errands/stamp").status() == 409
+    _ = finish(center.ann, "1", number)
+
+    _ = book(center.ann, "stamp", 1h)
+    move_clock(74m)
+    expect center.manager.delete("/errands/stamp").status() == 409
+    move_clock(2m)
+    expect center.ann.delete("/errands/stamp").status() == 403
+    expect center.manager.delete("/errands/stamp").status() == 204
+    expect center.manager.delete("/errands/stamp").status() == 404
+    expect take_ticket(center.kiosk, "stamp").status() == 422
+    expect center.manager.get("/reports/waits").text_at("errands.0.errand") == "stamp"
+
+    // The lapsed booking mustn't break the queue if the clock is then set back.
+    move_clock(-1h)
+    _ = take_ticket(center.kiosk, "passport")
+    expect anonymous().get("/board").int_at("waiting.size") == 1
+    expect serve(center.ann, "1") == 2
   })
 }

@@ -1,6 +1,6 @@
 import tasks
 import server/scenarios { Reply, TestClient, anonymous, wait }
-import ./steps { status_of, take_ticket, with_center }
+import ./steps { called, miss, open, status_of, take_ticket, with_center }
 
 with scenarios
 
@@ -32,6 +32,20 @@ test "a holder can give up their ticket at a kiosk that's signed in" {
     ticket = take_ticket(center.kiosk, "passport")
     expect center.kiosk.delete("/tickets/{ticket.text_at("id")}").status() == 204
     expect status_of(ticket) == "left"
+  })
+}
+
+test "clearing the queue turns away those who wait, but nobody who has been called" {
+  with_center(center => {
+    tickets = [0, 1, 2].map(_ => take_ticket(center.kiosk, "stamp"))
+    _ = open(center.ann, "1", ["stamp"])
+    _ = miss(center.ann, "1", called(center.ann, "1"))
+    _ = called(center.ann, "1")
+
+    expect center.ann.post("/queue/clear", "").status() == 403
+    expect center.manager.post("/queue/clear", "").int_at("turned_away") == 1
+    expect tickets.map(ticket => status_of(ticket)) == ["missed_once", "called", "turned_away"]
+    expect take_ticket(center.kiosk, "stamp").int_at("number") == 4
   })
 }
 
