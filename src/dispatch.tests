@@ -1,5 +1,5 @@
 // Holds decisions on small, crowded floors against a search of every way to share out the
-// appointments. Unlike the code and the model in queue.tests, it prefers no counter.
+// appointments. Unlike the code and the model in days/model.tests, it prefers no counter.
 import random
 import ./floor { Desk, ServiceTime }
 

@@ -1,5 +1,5 @@
 // Draws crowded centers for the claim on how much work a forecast does. That estimates come true is
-// tested in queue.tests.
+// tested in days/estimates.tests.
 import random
 import ./appointment { Appointment }
 import ./errand { Errand }
