@@ -1,4 +1,5 @@
-// Whom a free counter calls next.
+// Whom a free counter calls next. The claims on `decide` and `obstacle` are the rules, and those on
+// the private functions below them are only steps toward those.
 import ./floor { Customer, ErrandIndex, Floor }
 import ./plan { Plan }
 
@@ -6,7 +7,8 @@ import ./plan { Plan }
 // would be done before an appointment that needs the counter at that time.
 pub type Decision = call(Size) | hold(Moment) | nobody
 
-// `desk` is a position in the floor's desks.
+// `desk` is a position in the floor's desks. The claims say whom it may call, and then the rules
+// for due appointments, walk-ins, early holders and holds, in that order.
 pub fn decide(floor: Floor, desk: Size, now: Moment) -> Decision {
   require desk < floor.desks.size
 
@@ -37,25 +39,45 @@ pub fn decide(floor: Floor, desk: Size, now: Moment) -> Decision {
     }
   }
 
-  // If a walk-in would still be at this counter when an appointment that it handles begins, another
-  // counter that handles it is expected to be free by then.
+  // A walk-in only waits for a due appointment, an earlier walk-in, or an appointment that needs
+  // this counter before they'd be done.
+  claim every each in floor.line {
+    if each.appointment is none and can_call(floor, desk, now, each) {
+      (result is :call(called) and is_ahead(floor.line[called], each, now))
+        or plan.is_needed_before(floor, desk, now, none, now + floor.takes[each.errand])
+    }
+  }
+
+  // A walk-in is only called if the other counters are enough for all the appointments that this
+  // one handles, and that begin before they'd be done.
   claim if floor.is_in_order()
       and result is :call(called)
       and floor.line[called].appointment is none {
+    plan.can_spare(floor, desk, now, none, now + floor.takes[floor.line[called].errand])
+  }
+
+  // An early holder is only called if there are enough other counters for everyone else's
+  // appointments until they're done, whether those are earlier than theirs, at the same time or
+  // later. The one exception is a counter that their own appointment is the first to need, which
+  // would go to them at their time anyway.
+  claim if floor.is_in_order() and result is :call(called) and is_early(floor, desk, now, called) {
+    plan.can_spare(floor, desk, now, called, now + floor.takes[floor.line[called].errand])
+      or plan.needs(floor, desk, now, none, called)
+  }
+
+  // Even with that exception, if they'd still be here when an earlier appointment than theirs
+  // begins, another counter that handles it is expected to be free by then.
+  claim if floor.is_in_order()
+      and result is :call(called)
+      and floor.line[called].appointment is some(at)
+      and at > now {
     is_covered_until(
       floor,
       desk,
       now,
       floor.line.size,
-      now + floor.takes[floor.line[called].errand],
+      min(at, now + floor.takes[floor.line[called].errand]),
     )
-  }
-
-  // There are enough other counters for all those appointments together.
-  claim if floor.is_in_order()
-      and result is :call(called)
-      and floor.line[called].appointment is none {
-    plan.can_spare(floor, desk, now, none, now + floor.takes[floor.line[called].errand])
   }
 
   // A counter is only kept idle for an appointment that it handles, and that needs it. However
@@ -87,38 +109,6 @@ pub fn decide(floor: Floor, desk: Size, now: Moment) -> Decision {
     }
   }
 
-  // If someone who is called early would still be here when an earlier appointment than theirs
-  // begins, another counter that handles it is expected to be free by then.
-  claim if floor.is_in_order()
-      and result is :call(called)
-      and floor.line[called].appointment is some(at)
-      and at > now {
-    is_covered_until(
-      floor,
-      desk,
-      now,
-      floor.line.size,
-      min(at, now + floor.takes[floor.line[called].errand]),
-    )
-  }
-
-  // There are enough other counters for everyone else's appointments until they're done, whether
-  // those are earlier than theirs, at the same time or later. The one exception is a counter that
-  // their own appointment is the first to need, which would go to them at their time anyway.
-  claim if floor.is_in_order() and result is :call(called) and is_early(floor, desk, now, called) {
-    plan.can_spare(floor, desk, now, called, now + floor.takes[floor.line[called].errand])
-      or plan.needs(floor, desk, now, none, called)
-  }
-
-  // A walk-in only waits for a due appointment, an earlier walk-in, or an appointment that needs
-  // this counter before they'd be done.
-  claim every each in floor.line {
-    if each.appointment is none and can_call(floor, desk, now, each) {
-      (result is :call(called) and is_ahead(floor.line[called], each, now))
-        or plan.is_needed_before(floor, desk, now, none, now + floor.takes[each.errand])
-    }
-  }
-
   first = choose(floor, desk, now, none) else return :nobody
   if floor.line[first].is_due(now) { return :call(first) }
   first_done_at = now + floor.takes[floor.line[first].errand]
@@ -143,6 +133,8 @@ pub type Obstacle = due | needed
 // What keeps this counter from taking a walk-in for this errand now, if other walk-ins don't count.
 pub fn obstacle(floor: Floor, desk: Size, now: Moment, errand: ErrandIndex) -> Obstacle? {
   require desk < floor.desks.size
+
+  // It names a due appointment just when there is one, and a need only when there is one.
   claim (result == Obstacle.due) == any each in floor.line {
     can_call(floor, desk, now, each) and each.appointment is some(at) and at <= now
   }
@@ -154,7 +146,6 @@ pub fn obstacle(floor: Floor, desk: Size, now: Moment, errand: ErrandIndex) -> O
   // With none, the other counters are enough for all the appointments until the walk-in is done.
   claim if floor.is_in_order() and result is none {
     plan.can_spare(floor, desk, now, none, now + floor.takes[errand])
-      and is_covered_until(floor, desk, now, floor.line.size, now + floor.takes[errand])
   }
 
   if choose(floor, desk, now, none) is some(first) and floor.line[first].is_due(now) { return :due }

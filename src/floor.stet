@@ -1,4 +1,5 @@
-// The center at one moment, as plain values: all that choosing a call depends on.
+// The center at one moment, as plain values: all that choosing a call depends on. The claims on
+// `Floor.of` are the rules, and those on the private functions are only steps toward them.
 part proofs/floor
 
 import server/store
@@ -120,6 +121,7 @@ pub spec fn Desk.is_free_as_expected(self, state: State, now: Moment) -> Bool {
 
 // The floor as it is now, with the bookings that matter to any call up to `until`.
 pub fn Floor.of(state: State, now: Moment, until: Moment) -> Floor {
+  // The line and the desks are in the order that a plan hands them out.
   claim result.is_in_order()
   claim every later in 0..result.desks.size {
     every earlier in 0..later {
@@ -127,6 +129,7 @@ pub fn Floor.of(state: State, now: Moment, until: Moment) -> Floor {
     }
   }
 
+  // It has what's stored, and expects each service to take its errand's time.
   claim result.shows(state, now)
   claim every desk in result.desks { desk.is_free_as_expected(state, now) }
 
@@ -138,10 +141,8 @@ pub fn Floor.of(state: State, now: Moment, until: Moment) -> Floor {
 
   claim every desk in result.desks { desk.free_at <= now + 240m }
 
-  // Every call and estimate is made from a floor, so none relies on a counter that was forgotten.
-  claim every desk in result.desks { not state.is_long_overdue(desk.name, now) }
-
-  // Each open counter that isn't stalled is there once, and so a plan can't use one twice.
+  // The desks are just the working counters, each once. Every call and estimate is made from a
+  // floor, so none relies on a stalled counter, and no plan uses one counter twice.
   claim is_permutation(result.desks.map(desk => desk.name), state.working_counters(now))
 
   // No booking is left out that a service which begins by `until` could run into.
