@@ -55,15 +55,15 @@ fn list(_: Clerk, request: Request) -> Counters {
   })
 }
 
-type Errands = List<Slug> where 1 <= it.size <= 100
-data Opening is Json { errands: Errands }
+type ErrandSlugs = List<Slug> where 1 <= it.size <= 100
+data CounterSetup is Json { errands: ErrandSlugs }
 
 // Opens a counter, or changes the errands of one that's open, which stays its clerk's.
-fn open(clerk: Clerk, request: Request, counter: Slug, opening: Opening) -> Response {
+fn open(clerk: Clerk, request: Request, counter: Slug, setup: CounterSetup) -> Response {
   database.write(request, clerk.caller, (state, tx) => {
     if state.counters.has(counter) { require_own(state, tx, counter) }
     owner = state.counters.get(counter)?.clerk else tx.user_id
-    errands = Set.of(opening.errands.map<Text>(errand => errand)).keys()
+    errands = Set.of(setup.errands.map<Text>(errand => errand)).keys()
     counters.open(edit state, counter, Counter { clerk: owner, errands, opened_at: tx.now })
     http.json_of(200, view(state, counter, tx.now))
   })
@@ -93,28 +93,29 @@ fn call(clerk: Clerk, request: Request, counter: Slug) -> Response {
   })
 }
 
-data Report is Json { ticket: Int }
+// The body of a recall, a finish or a miss. `ticket` is its number.
+data NamedTicket is Json { ticket: Int }
 
-fn recall(clerk: Clerk, request: Request, counter: Slug, report: Report) -> Response {
+fn recall(clerk: Clerk, request: Request, counter: Slug, named: NamedTicket) -> Response {
   database.write(request, clerk.caller, (state, tx) => {
     require_own(state, tx, counter)
-    calls.recall(edit state, counter, report.ticket, tx.now)
-    http.json_of(200, Answer { ticket: views.ticket(state, report.ticket) })
+    calls.recall(edit state, counter, named.ticket, tx.now)
+    http.json_of(200, Answer { ticket: views.ticket(state, named.ticket) })
   })
 }
 
-fn finish(clerk: Clerk, request: Request, counter: Slug, report: Report) -> Response {
+fn finish(clerk: Clerk, request: Request, counter: Slug, named: NamedTicket) -> Response {
   database.write(request, clerk.caller, (state, tx) => {
     require_own(state, tx, counter)
-    calls.finish(edit state, counter, report.ticket, tx.now)
-    http.json_of(200, views.ticket(state, report.ticket))
+    calls.finish(edit state, counter, named.ticket, tx.now)
+    http.json_of(200, views.ticket(state, named.ticket))
   })
 }
 
-fn miss(clerk: Clerk, request: Request, counter: Slug, report: Report) -> Response {
+fn miss(clerk: Clerk, request: Request, counter: Slug, named: NamedTicket) -> Response {
   database.write(request, clerk.caller, (state, tx) => {
     require_own(state, tx, counter)
-    calls.miss(edit state, counter, report.ticket, tx.now)
-    http.json_of(200, views.ticket(state, report.ticket))
+    calls.miss(edit state, counter, named.ticket, tx.now)
+    http.json_of(200, views.ticket(state, named.ticket))
   })
 }

@@ -82,7 +82,7 @@ spec fn Customer.is_for(self, state: State, booked: Appointment) -> Bool {
   @appointment == booked.at and slug_at(state.errands, @errand) == booked.errand
 }
 
-pub spec fn slug_at(errands: Errands, index: Int) -> Text? { errands.entries().get(index)?.0 }
+pub spec fn slug_at(errands: ErrandTable, index: Int) -> Text? { errands.entries().get(index)?.0 }
 
 pub spec fn Customer.is_holder(self, state: State, now: Moment) -> Bool {
   state.tickets.row(@number) is some(ticket)
@@ -157,9 +157,9 @@ pub fn Floor.of(state: State, now: Moment, until: Moment) -> Floor {
   Floor { line, desks, takes: expected_times(state.errands) }
 }
 
-type Errands = store.Table<Text, Errand>
+type ErrandTable = store.Table<Text, Errand>
 
-fn errand_indexes(errands: Errands) -> Map<Text, ErrandIndex> {
+fn errand_indexes(errands: ErrandTable) -> Map<Text, ErrandIndex> {
   claim is_numbering(result, errands)
 
   var indexes = Map<Text, ErrandIndex>()
@@ -167,14 +167,14 @@ fn errand_indexes(errands: Errands) -> Map<Text, ErrandIndex> {
   indexes
 }
 
-spec fn is_numbering(indexes: Map<Text, ErrandIndex>, errands: Errands) -> Bool {
+spec fn is_numbering(indexes: Map<Text, ErrandIndex>, errands: ErrandTable) -> Bool {
   (every slug, index in indexes { slug_at(errands, index) == slug })
     and every index, (slug, _) in errands.entries() {
       indexes.get(slug) is some(found) and found == index
     }
 }
 
-fn expected_times(errands: Errands) -> [ServiceTime; 100] {
+fn expected_times(errands: ErrandTable) -> [ServiceTime; 100] {
   claim every index, (_, errand) in errands.entries() {
     index < 100 and result[index] == Duration.from_seconds(errand.expected_seconds())
   }

@@ -62,7 +62,8 @@ test "a skipped time is the moment of the jump, and a repeated one is the first"
   expect night.closes_at(utc("2027-10-31T01:10")) == utc("2027-10-31T03:00")
 }
 
-// The ticket's words, tried a quarter of an hour at a time.
+// The first moment when the zone's clocks show that time or later, as NOTES.md words it. This looks
+// for it a quarter of an hour at a time.
 fn plain_first_showing(local: Zone, date: Date, shown: Str) -> Moment {
   var at = date.start_of_day() - 15h
   while local.format("%F %H:%M", at) < "{date} {shown}" { at += 15m }

@@ -16,7 +16,7 @@ pub type Issued = (Int, Prospect)
 
 // Whether the ticket is stored as the newest, under this id and with the wait that its holder was
 // told.
-pub spec fn is_saved(state: State, id: Str, now: Moment, issued: Issued) -> Bool {
+pub spec fn is_newest_ticket(state: State, id: Str, now: Moment, issued: Issued) -> Bool {
   state.tickets.row(issued.0) is some(ticket)
     and issued.0 == state.last_number
     and ticket.id == id
@@ -83,7 +83,7 @@ pub fn walk_in(
 ) -> Issued {
   // They're told what a look-up would tell them once the change is complete.
   claim if succeeds and forecast.prospect(state, result.0, now) returns found { found == result.1 }
-  claim if succeeds { is_saved(state, id, now, result) }
+  claim if succeeds { is_newest_ticket(state, id, now, result) }
   claim if succeeds {
     has_room(old state, errand, 1000) and (old state).is_open(now)
   }
@@ -130,7 +130,7 @@ pub fn walk_in(
 pub fn check_in(edit state: State, appointment_id: Str, ticket_id: Str, now: Moment) -> Issued {
   // They're told what a look-up would tell them once the change is complete.
   claim if succeeds and forecast.prospect(state, result.0, now) returns found { found == result.1 }
-  claim if succeeds { is_saved(state, ticket_id, now, result) }
+  claim if succeeds { is_newest_ticket(state, ticket_id, now, result) }
 
   // A holder who comes in time is only refused by a full line, or if they've already checked in.
   claim succeeds

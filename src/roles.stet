@@ -3,7 +3,7 @@ import server/http
 import server/saved_state { Tx }
 import server/verbs
 
-// Each role includes those above it. Accounts are saved with the rank, so don't renumber them.
+// Each role includes those of lower rank. Accounts are saved with the rank, so don't renumber them.
 pub table Role | rank: Int {
   kiosk        | 0
   clerk        | 1
@@ -11,7 +11,7 @@ pub table Role | rank: Int {
   admin        | 3
 }
 
-// Ranks above an admin's are those of later admins.
+// Each later admin has a higher rank than the last, so any rank from 3 up is an admin's.
 pub fn Role.at_rank(rank: Int) -> Role {
   Role.all.last_where(each => each.rank <= rank) else panic("no rank is below a kiosk's")
 }

@@ -38,7 +38,7 @@ fn print_walk_in(edit state: State, id: Str, asked: WalkIn, now: Moment) -> Held
     }
   }
 
-  claim if succeeds { views.is_saved(state, result) }
+  claim if succeeds { views.matches_stored(state, result) }
   claim if succeeds and not asked.anyway {
     kiosk.ends_before_closing(state, result.ticket.value.issued_at, result.estimated_wait_seconds)
   }
@@ -56,7 +56,7 @@ fn print_check_in(edit state: State, booking_id: Str, id: Str, now: Moment) -> H
     }
   }
 
-  claim if succeeds { views.is_saved(state, result) }
+  claim if succeeds { views.matches_stored(state, result) }
 
   (number, prospect) = kiosk.check_in(edit state, booking_id, id, now)
   views.held_ticket(state, number, prospect)

@@ -69,7 +69,7 @@ pub fn look_up(state: State, id: Str, clock: Moment) -> HeldTicket {
 
 // Whether the stored ticket, which the reports read, has the id and the wait that are printed on
 // this one.
-pub spec fn is_saved(state: State, printed: HeldTicket) -> Bool {
+pub spec fn matches_stored(state: State, printed: HeldTicket) -> Bool {
   state.tickets.row(printed.ticket.value.number) is some(stored)
     and stored.id == printed.id
     and stored.estimated_seconds == printed.estimated_wait_seconds
