@@ -1,57 +1,118 @@
 # Walk-in counter queue
 
-An HTTP service for one service center. It blends walk-in customers with appointment holders, tells
-clerks whom to call, and estimates waits by playing the queue forward.
-
-A free counter calls a checked-in appointment that's due. If there's none, it calls the oldest
-walk-in who, going by recent service times, will be done before an appointment needs that counter.
-Failing that, it calls someone who is early for their appointment, if it's being kept for them or
-they'll be done before anyone else's needs it. NOTES.md has the finer rules.
-
-A walk-in who misses their call gets a second after two minutes. If they turn up sooner, a clerk can
-recall them. However soon a second call comes, nobody is a no-show until two minutes after their
-first miss.
-
-A counter is *stalled* once its service has run more than an hour past the errand's expected time.
-Until its finish or miss is reported, it doesn't count as open for estimates and places, for the
-kiosk's `no_counter`, or for covering an appointment. It keeps its customer, and is worked as usual.
-
-Once a manager sets the opening hours, the kiosk and the appointment book keep to them. Each
-midnight then turns away those left waiting for a first call, and closes the free counters.
+This is an HTTP service that runs the queue at one service center, such as a passport office. Some
+customers walk in and take a numbered ticket from a kiosk, and others have booked an appointment.
+The service tells each clerk whom to call next, and fits the walk-ins into the gaps before the
+appointments. It gives every customer a place and an estimated wait, which it finds by playing the
+queue forward. Managers can then see how those estimates compared with the actual waits.
 
 ## Running it
+
+Build the service and start it. The two `ADMIN_` settings add the first account.
 
     stet build
     ADMIN_NAME=admin ADMIN_PASSWORD='a long password' tmp/main
 
-It listens on 127.0.0.1:8080 and keeps its data in data/. `HOST`, `PORT` and `DATA` change those.
-The `ADMIN_` settings add the first account. In another shell:
+It listens on 127.0.0.1:8080 and keeps its data in data/. You can change those with `HOST`, `PORT`
+and `DATA`.
 
-    api() { curl -s "127.0.0.1:8080$2" -X "$1" -H "Authorization: Bearer $token" ${3:+--json "$3"}; echo; }
-    token=$(curl -s 127.0.0.1:8080/login --json '{"name":"admin","password":"a long password"}' | sed 's/.*"token":"\([^"]*\)".*/\1/')
+In another shell, log in, offer two errands and open a counter for both. The example needs curl 7.82
+or later, and GNU `date`.
+
+    api() { curl -s "127.0.0.1:8080$2" -X "$1" -H "Authorization: Bearer $token" ${3:+--json} ${3:+"$3"}; echo; }
+    field() { sed "s/.*\"$1\":\"\([^\"]*\)\".*/\1/"; }
+    token=$(curl -s 127.0.0.1:8080/login --json '{"name":"admin","password":"a long password"}' | field token)
 
     api PUT /errands/passport '{"name":"Passport renewal","minutes":10}'
-    api PUT /counters/1 '{"errands":["passport"]}'
-    api POST /tickets '{"errand":"passport"}'    # number 1, with no wait
-    api POST /tickets '{"errand":"passport"}'    # number 2, in place 2, with 600 seconds to wait
-    api POST /counters/1/call
+    api PUT /errands/stamp '{"name":"Stamp a form","minutes":2}'
+    api PUT /counters/1 '{"errands":["passport","stamp"]}'
+
+Book an appointment for eight minutes from now, and let two people walk in. Number 1 wants a
+passport, which wouldn't be done before the appointment, so they're told to wait about 18 minutes.
+Number 2 only wants a stamp, which fits in the gap, so they have no wait.
+
+    at=$(date -u -d '+8 minutes' +%FT%TZ)
+    booking=$(api POST /appointments '{"errand":"passport","at":"'$at'","name":"Lee"}' | field id)
+    api POST /tickets '{"errand":"passport"}'
+    api POST /tickets '{"errand":"stamp"}'
     api GET /board
-    api POST /counters/1/finish '{"ticket":1}'
+
+Now work the counter. It calls number 2, and is then held for the appointment.
+
+    api POST /counters/1/call
+    api POST /counters/1/finish '{"ticket":2}'
+    api POST /counters/1/call
+
+Lee checks in as number 3, and is called early, since the counter was being kept for them. Number 1
+comes next, and the report compares everyone's estimate with their wait.
+
+    api POST /appointments/$booking/check-in
+    api POST /counters/1/call
+    api POST /counters/1/finish '{"ticket":3}'
+    api POST /counters/1/call
     api GET /reports/waits
 
-### Replacing an admin
+## How the queue works
 
-Each `ADMIN_NAME` is used only once. Starting with a name that's been used changes nothing, even with
-a new `ADMIN_PASSWORD`, and doesn't bring back an admin who was removed. So if an admin has left, or
-their password is lost or leaked:
+NOTES.md has the finer rules for each of these.
 
-1. Start the service with a new `ADMIN_NAME`, which no account has, and an `ADMIN_PASSWORD` for it.
-2. Log in as that admin, and find the old one's `id` with `GET /accounts`.
-3. Remove them with `DELETE /accounts/:id`. Their tokens and password stop working. Accounts that
-   they added stay, so look through those too.
+### Whom a counter calls
 
-An admin can remove any admin who was there before them, and never a later one. But admins who were
-added by a release that couldn't remove any are equals, so it takes a new name to remove one of them.
+A free counter calls a checked-in appointment that's due, for any errand that it handles. If there's
+none, it calls the oldest walk-in who, going by recent service times, will be done before an
+appointment needs that counter. Failing that, it calls an *early holder*, who has checked in before
+their time, if it's being kept for them or they'll be done before anyone else's appointment needs
+it.
+
+If people are waiting but none of them fits, the counter is *held*, and its clerk is told until
+when. A clerk who is told to hold should keep asking, since someone who fits may come.
+
+### Missed calls and recalls
+
+Someone who misses a call gets exactly one more. A walk-in's second call comes after two minutes,
+but if they turn up sooner, a clerk can recall them. However soon the second call comes, nobody is a
+no-show until two minutes after their first miss. If nothing else refuses it, a miss that's reported
+sooner gets 409 `too_soon`, which says how long is left and changes nothing.
+
+A recall that can't be made gets 409, with the first of these codes that fits:
+
+| Code | Why |
+|-|-|
+| `counter_busy` | The counter has a customer |
+| `not_missed` | The number isn't that of a walk-in who is `missed_once`. It may be unknown, or an appointment's |
+| `wrong_errand` | The counter doesn't handle the ticket's errand |
+| `appointment_due` | A checked-in appointment that the counter handles is due, and goes first |
+| `counter_needed` | An appointment needs the counter before the walk-in would be done |
+
+### Services that run long
+
+A counter is *stalled* once its service has run more than an hour past the errand's expected time.
+Until its finish or miss is reported, it doesn't count as open for estimates and places, for the
+kiosk's `no_counter`, or for covering an appointment. In every other way it's still open.
+
+A finish may be reported late, so a service counts as at most three times the larger of its errand's
+`minutes` and the time that was expected just before that finish.
+
+### Opening hours
+
+The center never closes until a manager sets its hours. They're set whole, with times from 00:00 to
+23:59. A weekday that's left out or null is closed. `dates` is optional and overrides the week, with
+null for closed.
+
+    {"zone": "Europe/Berlin",
+     "week": {"mon": {"open": "09:00", "close": "17:00"}},
+     "dates": {"2027-03-08": null, "2027-03-06": {"open": "10:00", "close": "12:00"}}}
+
+Outside the hours, a walk-in is refused as `closed`, and a booking for such a time as
+`outside_hours`. Unless they ask for a ticket `anyway`, a walk-in is also refused as `no_counter` if
+no open counter handles their errand, and as `unlikely_today` if their wait wouldn't end before
+closing. A booking that's made later can still push that wait past closing.
+
+Check-in, calls and estimates ignore the hours, so clerks go on serving the line after closing, and
+new hours cancel no booking. Each midnight turns away those who are still waiting for a first call,
+and closes the free counters.
+
+The zones' rules are built into the program. If yours change, build it again with a newer Stet.
 
 ## Routes
 
@@ -64,171 +125,98 @@ Customers have no accounts. A ticket's `id` is their secret, which the kiosk can
 | anyone | `GET /hours` | The hours, `closes_at` (null while closed) and the next `opens_at`. 404 until they're set |
 | anyone | `GET /board` | The numbers at the counters, and those waiting, in the expected order |
 | holder | `GET /tickets/:id` | Its `status`, `counter`, `place` and `estimated_wait_seconds` |
-| holder | `DELETE /tickets/:id` | Gives up a waiting ticket |
+| holder | `DELETE /tickets/:id` | Gives up a ticket that's in line. One address may try 600 give-ups a minute, and then gets 429 |
 | anyone | `POST /login` | `{name, password}`. Gives a bearer `token`, which lasts 30 days |
-| kiosk | `POST /logout`, `POST /password` | The second takes `{old_password, new_password}` |
-| kiosk | `POST /tickets` | `{errand, anyway}`. Issues a walk-in's ticket. With hours, it may be refused as `closed`, or unless `anyway` is true, as `no_counter` or `unlikely_today` |
+| kiosk | `POST /logout` | Ends the token that it's sent with |
+| kiosk | `POST /password` | `{old_password, new_password}`. Ends all of the caller's tokens, and answers with a new `token` |
+| kiosk | `POST /tickets` | `{errand, anyway}`. Issues a walk-in's ticket. |
 | kiosk | `POST /appointments/:id/check-in` | Issues an appointment's ticket |
-| clerk | `POST /appointments` | `{errand, at, name}`. Gives the `id` to check in with, or is refused as `outside_hours` |
+| clerk | `POST /appointments` | `{errand, at, name}`. Gives the `id` to check in with |
 | clerk | `GET /appointments`, `DELETE /appointments/:id` | The list has `outside_hours` true for a booking to come that new hours have left outside |
 | clerk | `PUT /counters/:counter` | `{errands}`. Opens it, or changes its errands |
 | clerk | `GET /counters`, `DELETE /counters/:counter` | The list says whether each is `stalled` |
 | clerk | `POST /counters/:counter/call` | Gives the `ticket` that's called, or null. `held_until` is set if people are waiting, but the counter is kept for an appointment |
-| clerk | `POST /counters/:counter/recall` | `{ticket}`, which is its number. Gives a walk-in who is `missed_once` their second call now, even if other walk-ins are in line. Answers as a call does, or is refused as below |
-| clerk | `POST /counters/:counter/finish`, `…/miss` | `{ticket}`, which is its number. If nothing else refuses it, a second miss within two minutes of the first gets 409 `too_soon`, which says how long is left and changes nothing |
+| clerk | `POST /counters/:counter/recall` | `{ticket}`, which is its number. Gives a walk-in their second call now, and answers as a call does |
+| clerk | `POST /counters/:counter/finish`, `…/miss` | `{ticket}`, which is its number. Reports that they were served, or didn't come |
 | manager | `PUT /errands/:errand`, `DELETE /errands/:errand` | The first takes `{name, minutes}` |
 | manager | `PUT /hours` | `{zone, week, dates}`, as below. Answers as the `GET` does, and counts those bookings in `bookings_outside` |
-| manager | `POST /queue/clear` | Turns away those not yet called, as at closing time |
+| manager | `POST /queue/clear` | Turns away everyone who is waiting for a first call |
 | manager | `GET /reports/waits` | Estimated against actual waits: overall, by kind and by errand |
 | manager | `GET /reports/tickets` | The same for each ticket |
 | manager | `GET /accounts`, `POST /accounts`, `DELETE /accounts/:id` | The second takes `{name, password, role}`. Only lower roles can be added. Those and earlier admins can be removed |
 
-A recall that can't be made gets 409, with the first of these codes that fits:
-
-| Code | Why |
-|-|-|
-| `counter_busy` | The counter has a customer |
-| `not_missed` | The number isn't that of a walk-in who is `missed_once`. It may be unknown, or an appointment's |
-| `wrong_errand` | The counter doesn't handle the ticket's errand |
-| `appointment_due` | A checked-in appointment that the counter handles is due, and goes first |
-| `counter_needed` | An appointment needs the counter before the walk-in would be done |
-
-The hours are set whole. A weekday that's left out is closed. `dates` is optional and overrides the
-week, with null for closed. Times run from 00:00 to 23:59.
-
-    {"zone": "Europe/Berlin",
-     "week": {"mon": {"open": "09:00", "close": "17:00"}},
-     "dates": {"2027-03-08": null, "2027-03-06": {"open": "10:00", "close": "12:00"}}}
-
-- The zones' rules are built into the program. If yours change, build it again with a newer Stet.
 - Only the clerk who opened a counter, or a manager, can work it.
 - A `status` is `waiting`, `called`, `missed_once`, `called_again`, `served`, `no_show`, `left` or
   `turned_away`. A `place` counts from 1 among the tickets for the same errand. An estimate is null
   if no open counter would reach the ticket within a day.
 - Times are RFC 3339. The appointments and both reports take `?from=` and `?to=`. The two lists take
-  `?limit=`, and `?cursor=` with the last page's `next`.
+  a `?limit=` of up to 500, and `?cursor=` with the last page's `next`.
 - An error is `{error, message}`. Send an `Idempotency-Key` header to make a write safe to retry.
 - The limits are 100 errands of up to 240 minutes, 50 open counters, 400 `dates` and 1,000 bookings
   for each UTC day, however far ahead. Walk-ins are refused once 1,000 people are in line, and
   check-ins at 2,000. Tickets and past bookings, with their names, are kept for good, in memory as
   well as on disk.
-- A service can run an hour over before its counter is stalled.
-- A second miss is accepted from two minutes after the first. If the clock is set back, the clerk
-  waits four minutes at most.
-- A service counts as at most three times the larger of its errand's `minutes` and the time that was
-  expected just before its finish.
 
-## What's proved, and what isn't
+### Replacing an admin
 
-These limits apply to all the proofs:
-- They trust the store library to keep its rows. A change can still fail by a panic, or by running
-  out of time or memory, and then none of it is saved.
-- They go by expected times, and suppose that every open counter has its clerk unless it's stalled.
-  Until then, a service that has run over is expected to end in a minute. So an appointment can
-  still start late.
-- Apart from the first list, they're about the functions that the routes and the clock call. That
-  those get the right values, and that the routes send their answers, is only tested.
+Each `ADMIN_NAME` is used only once. Starting with a name that's been used changes nothing, even
+with a new `ADMIN_PASSWORD`, and doesn't bring back an admin who was removed. So if an admin has
+left, or their password is lost or leaked:
 
-**Proved of every change that's saved,** whichever route makes it (src/state.stet):
-- Walk-ins for an errand get their first calls in ticket order.
-- A counter doesn't call a walk-in while someone whom it could serve has checked in, is in line, and
-  is due for their appointment.
+1. Start the service with a new `ADMIN_NAME`, which no account has, and an `ADMIN_PASSWORD` for it.
+2. Log in as that admin, and find the old one's `id` with `GET /accounts`.
+3. Remove them with `DELETE /accounts/:id`. Their tokens and password stop working. Accounts that
+   they added stay, so look through those too.
+
+## What's proved, and what's only tested
+
+`stet prove` proves the claims, and `stet test --scripts` runs the tests. The proofs trust the store
+library to keep its rows, and a change can still fail, in which case none of it is saved. They go by
+expected times, and suppose that every counter that isn't stalled has its clerk, so an appointment
+can still start late. NOTES.md says when an appointment *needs* a counter.
+
+**These are proved of every change that's saved,** whichever route makes it (src/state.stet):
+- Walk-ins for an errand get their first calls in ticket order, and no counter calls a walk-in while
+  a due appointment that it handles is in line.
 - A call is to an open counter that handles the errand, and a counter doesn't close on a customer.
-- After a first missed call, a ticket can only be called again or given up. It's a no-show only after
-  its second call, and never gets a third.
-- It isn't a no-show until two minutes after its first miss, by the clock. That leaves out a ticket
-  that an earlier release saved on its second call, and a clock that's set back to over two minutes
-  before the miss. If the clock shows the second call before the miss, they run from the call.
-- Being signed in doesn't let anyone give up a ticket. Having its id does, and whoever issued it or
-  checked its booking in has seen that.
-- No ticket is removed, no number is used twice, and a saved estimate is never rewritten.
-- Bookings are deleted at most 10,000 at a time. That only canceled or lapsed ones go is only tested.
+- After a first miss, a ticket can only be called again or given up, and it never gets a third call.
+  It isn't a no-show until two minutes after that miss, apart from the exceptions in NOTES.md.
+- No ticket is removed, no number is used twice, and a saved estimate is never rewritten. Being
+  signed in doesn't let anyone give up a ticket.
 - No walk-in ticket is issued while we're closed, and no booking is made for a time when we're
-  closed. Working out those times from the hours is only tested.
+  closed.
 
-**Proved of the choice of whom to call** (src/dispatch.stet and `calls.call_next`). An *early holder*
-has checked in before their appointment's time. A counter is *held* when it's kept idle though people
-are waiting for it. An appointment *needs* a counter if no other is expected to be free for it on
-time, when they're handed out as NOTES.md says (src/plan.stet).
-- If any checked-in appointments that a counter handles are due, it calls the earliest.
-- A waiting walk-in is called when a free counter for their errand asks, unless it calls a due
-  appointment or an earlier walk-in, or an appointment needs it before they'd be done.
-- Both of those hold for a second call too, from two minutes after a walk-in's miss, or from an
-  appointment's time. No proof says that a clerk will ask, or that a gap will come.
-- A counter only calls a walk-in if the other counters can cover all the appointments that it handles
-  and that begin before the walk-in would be done. An appointment that it doesn't handle can still be
-  made late, if its own counter has to cover for this one.
-- The same goes for calling an early holder, with their own appointment left out. But if theirs is the
-  first to need the counter, they can be called even though a later booking has no other counter.
-- A counter is only held for an appointment that needs it, and only if nobody whom it could call would
-  be done by then. It isn't held if the first early holder whom it could call would be done before
-  anyone else's appointment needs it.
-- Where counters handle different errands, one may be held that a cleverer arrangement would spare.
-  That this never happens when they all handle the same errands is only tested.
-- The choice is made from the stored line, bookings, counters and expected times (src/floor.stet).
-  That it counts each ticket and booking exactly once is only tested.
-- The counters that calls, recalls and estimates go by are just the open ones that aren't stalled.
-  Saving an errand's new time (`State.put_errand`) brings no stalled one back. That finishes and
-  managers' changes are saved that way, and that a report ends a stall, is only tested.
-- However far the clock is set back, a walk-in who missed a call is ready for their second within
-  four minutes, and no counter is expected to be busy for longer than its customer's whole service.
+**These are proved of the functions that the routes and the clock call:**
+- A free counter calls the earliest due appointment that it handles. A walk-in who is ready for a
+  call only waits for one of those, an earlier walk-in, or an appointment that needs the counter.
+- A walk-in is only called or recalled if the other counters can cover this one's appointments until
+  they're done. The same goes for an early holder, unless their own appointment is the first to need
+  the counter.
+- A counter is only held for an appointment that needs it, and only if nobody whom it could call
+  would be done by then. No call or recall counts on a stalled counter.
+- A free counter's recall of a walk-in who missed a call, for an errand that it handles, is only
+  refused for an appointment. A refused recall or miss changes nothing.
+- A new ticket shows the place and wait that a look-up would at that instant, and that wait is the
+  one that's saved. With hours, a walk-in's wait ends before closing, unless they asked `anyway`.
+- A ticket is only refused for the reasons given here and in NOTES.md, and it takes its own id to
+  give it up.
+- No service counts for more than the three times that's described above.
+- The end of a day only turns away tickets from before its midnight that are waiting for a first
+  call, and only closes free counters from before then. Setting the hours changes no ticket, counter
+  or booking.
 
-**Proved of a recall** (`calls.recall`):
-- It's only made by a free counter that handles the errand, for a walk-in who is `missed_once`. It's
-  their second call, and notes when they missed. It changes nothing else, including their saved wait.
-- It isn't made while a due appointment that the counter handles is in line. As with any walk-in's
-  call, the other counters have to be able to cover this one's appointments.
-- A free counter's recall of such a walk-in is only refused for a due appointment, or one that needs
-  the counter before they'd be done. The two minutes, other walk-ins and the hours don't stop it.
-- A refused recall changes nothing. Which code it gets is only tested.
+**These are checked on every change, as it's saved.** No two tickets share an id or a counter, only
+its clerk, a manager or the end of its day changes a counter, and the limits on errands and counters
+hold.
 
-**Proved of a ticket** (src/kiosk.stet, src/queue.stet and src/ticket_routes.stet):
-- A walk-in gets one only if the errand is offered, the line has room and we're open. They then
-  always get one if no hours are set, if they ask for it `anyway`, or if an open counter that isn't
-  stalled handles the errand and their wait ends before closing.
-- With hours, unless they asked for it `anyway`, such a counter does handle it, and the wait that's
-  printed on a walk-in's ticket ends before closing. That's no promise that they'll be called by
-  then, since later bookings can go ahead of them.
-- A booking's holder gets one just when the errand is offered, the line has room, they come in time
-  and they haven't checked in already, whatever the hours.
-- A new ticket says just what a look-up at its `issued_at` would, including its place and wait. That
-  wait is the one that's saved for the reports.
-- It takes a ticket's own id to give it up, and that's enough while it's in line.
-
-**Proved of a miss** (`calls.miss`):
-- It's refused just when the ticket isn't at the counter, or the clock is within two minutes of its
-  first miss. A refusal changes nothing. Its code and message are only tested.
-
-**Proved of an errand's times** (`Errand.learn`):
-- A service is added as what it took, up to the limit of three times, unless it took under a second
-  or over four hours. No earlier time is rewritten. Working out the expected time is only tested.
-
-**Proved of the end of a day** (src/day_end.stet):
-- It turns away just the tickets that are waiting for a first call and were issued before its
-  midnight, except for appointments at or after it. So nobody loses a second call.
-- It closes just the free counters that were opened before then. It changes no booking, and ticket
-  numbers carry on.
-- Setting the hours changes no ticket, counter or booking. It doesn't end a day, or stop one from
-  ending whose midnight has just passed.
-- Which midnight is due, and that the day is ended within a minute of it, is only tested.
-
-**Checked at run time, before each change is saved:**
-- No two tickets have the same id, or are at the same counter.
-- Only its clerk or a manager changes or closes a counter, unless the end of its day closes it.
-- There are at most 100 errands and 50 open counters.
-
-**Only tested:**
-- Estimates and places. On generated days, they come true to the second when everyone does as
-  expected, and the board agrees with each new ticket.
-- That estimates stay quick. On generated crowds, one takes at most two decisions for each customer
-  and counter, and 500 more. A script runs the built server on the slowest days that we know.
-- That a ticket's id, and a booking's id and name, stay private. Scenes are played twice, with
-  different secrets, and other people's replies have to match. For ids, that compares the status and
-  body on every route but those for accounts. Nothing compares how long a reply takes.
-- Opening and closing times, which are compared with the clocks around each kind of change that the
-  zones have in 2027. Also which refusal is given, that it changes nothing, which bookings are
-  counted and marked as outside the hours, and that a day still ends after a crash or a fast clock.
-- Who can remove an admin, on generated sequences of starts and removals, and on older data.
-- Service times, actual waits and the reports, booking, finishing, clearing the queue, withdrawing an
-  errand, who may use each route, clerks calling and recalling at the same time, and that a ticket
-  outlasts a crash or a power loss.
+**Everything else is only tested.** That includes:
+- Estimates and places come true, leave out stalled counters, and stay quick. On generated days
+  they're right to the second when everyone does as expected (src/days/), and a script runs the
+  slowest days that we know.
+- The routes pass those functions the right values and send their answers, with the right refusals
+  (src/scenes/). Each ticket and booking is counted exactly once in choosing a call.
+- Opening times, midnights and expected times are worked out correctly, and a day ends on time.
+- Ids and names stay private, though nothing compares how long replies take. Each role is kept to
+  its own routes, and only a later admin can remove an admin.
+- Bookings, finishes, clearing the queue, withdrawing an errand and the reports work as described,
+  clerks can call at the same time, and a ticket outlasts a crash or a power loss.
